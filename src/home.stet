@@ -1,0 +1,184 @@
+// What a job leaves behind: its home's files and pipes, and a deputy that acts on them for it.
+//
+// A job numbers its calls from 0, and repeats each until it's answered. The count is kept here and
+// in the process, and not in a connection, so it doesn't matter which host a call comes from.
+import ./units { JobId, Millis }
+
+pub type Request =
+  | read_line(file: Text)
+  | write(file: Text, line: Text)
+  | append(file: Text, line: Text)
+  | send(pipe: Text, line: Text)
+  | receive(pipe: Text)
+  | print(line: Text)
+  | exit
+
+pub data Call { job: JobId, number: Size, request: Request }
+pub type Answer = done | line(Text)
+
+pub type Outcome =
+  | answered(Answer)
+  | waiting  // The pipe is empty, so the call has to be served again later.
+  | ignored
+
+pub type Status = running | finished(Millis) | stopped(Millis)
+
+pub data Deputy {
+  status: Status = :running,
+  next_call: Size = 0,
+  // A job has one call open at a time, so this is the only answer that it can still be missing.
+  last_answer: Answer = :done,
+  lines_read: Map<Text, Size> = Map(),
+  output: List<Text> = [],
+}
+
+pub type Files = Map<Text, List<Text>>
+
+pub type Home {
+  pub readonly files: Files,
+  pub readonly pipes: Map<Text, Deque<Text>> = Map(),
+  pub readonly deputies: Map<JobId, Deputy> = Map(),
+}
+  // Only a job's call changes a file.
+  claim every method except [serve] { identical(@files, old @files) }
+
+  // Nothing revives a stopped job.
+  claim every method {
+    every job: JobId {
+      if (old self).is_stopped(job) { @is_stopped(job) }
+    }
+  }
+
+  // Only a job's call changes which of its calls is next.
+  claim every method except [serve] {
+    every job, deputy in old @deputies { @next_call(job) == deputy.next_call }
+  }
+
+pub fn Home.new(take files: Files) -> Home { Home { files } }
+
+pub fn Home.is_running(self, job: JobId) -> Bool {
+  @deputies.get(job) is some(deputy) and deputy.status is :running
+}
+
+pub fn Home.is_stopped(self, job: JobId) -> Bool {
+  @deputies.get(job) is some(deputy) and deputy.status is :stopped(_)
+}
+
+spec fn Home.next_call(self, job: JobId) -> Int? {
+  if @deputies.get(job) is some(deputy) { deputy.next_call } else { none }
+}
+
+spec fn Home.is_due(self, call: Call) -> Bool {
+  @is_running(call.job) and @next_call(call.job) == call.number
+}
+
+spec fn lines_of(files: Files, name: Text) -> [Text] {
+  if files.get(name) is some(lines) { lines } else { [] }
+}
+
+// What the file `name` should hold after a request, if it held `lines` before.
+spec fn lines_after(request: Request, name: Text, lines: [Text]) -> [Text] {
+  match request {
+    :write(file, line) if file == name => [line]
+    :append(file, line) if file == name => lines + [line]
+    else => lines
+  }
+}
+
+pub fn Home.add_deputy(edit self, job: JobId) {
+  require not @deputies.has(job)
+  claim @is_running(job) and @next_call(job) == 0
+
+  @deputies[job] = Deputy {}
+}
+
+// Acknowledges a stop signal. It takes effect here, before the process has heard of it.
+pub fn Home.stop(edit self, job: JobId, now: Millis) {
+  claim if (old self).is_running(job) { @is_stopped(job) }
+
+  if edit @deputies.get(job) is some(deputy) and deputy.status is :running {
+    deputy.status = :stopped(now)
+  }
+}
+
+pub fn Home.serve(edit self, call: Call, now: Millis) -> Outcome {
+  // A call that's repeated, early or late changes nothing.
+  claim if not (old self).is_due(call) { identical(self, old self) }
+
+  // The call that's due takes effect, and then the one after it is due. Only a pipe can delay it.
+  claim if (old self).is_due(call) {
+    if result is :waiting {
+      call.request is :receive(_) and @next_call(call.job) == call.number
+    } else {
+      result is :answered(_) and @next_call(call.job) == call.number + 1
+    }
+  }
+
+  claim if (old self).is_due(call) {
+    every name: Text {
+      lines_of(@files, name) == lines_after(call.request, name, lines_of(old @files, name))
+    }
+  }
+
+  // A stopped job changes no file.
+  claim if (old self).is_stopped(call.job) { identical(@files, old @files) }
+
+  // No job's call disturbs another's deputy.
+  claim every other: JobId {
+    other == call.job or identical(@deputies.get(other), (old @deputies).get(other))
+  }
+
+  edit deputy = @deputies.get(call.job) else return :ignored
+  if deputy.status is :stopped(_) { return :ignored }
+  if call.number == deputy.next_call - 1 { return :answered(deputy.last_answer) }
+  if call.number != deputy.next_call or deputy.status is :finished(_) { return :ignored }
+
+  var answer = Answer.done
+  match call.request {
+    :read_line(file) => answer = :line(deputy.read_line(@files, file))
+    :write(file, line) => @files[file] = [line]
+    :append(file, line) => @files.get_or_insert(file, []).push(line)
+    :send(pipe, line) => @pipes.get_or_insert(pipe, Deque()).push_back(line)
+    :receive(pipe) => {
+      edit messages = @pipes.get(pipe) else return :waiting
+      line = messages.pop_front() else return :waiting
+      answer = :line(line)
+    }
+    :print(line) => deputy.output.push(line)
+    :exit => deputy.status = :finished(now)
+  }
+
+  deputy.next_call += 1
+  deputy.last_answer = answer
+  :answered(answer)
+}
+
+// Returns the job's next line of the file, or an empty one if there isn't one yet.
+fn Deputy.read_line(edit self, files: Files, file: Text) -> Text {
+  lines = files.get(file) else return ""
+  edit position = @lines_read.get_or_insert(file, 0)
+  line = lines.get(position) else return ""
+  position += 1
+  line
+}
+
+// Rule 1 over a whole run. A job appends `lines` to a file, and its calls arrive in any order, any
+// number of times each. The file then holds just the lines that were performed, once and in order.
+pub fn append_in_any_order(job: JobId, file: Text, lines: [Text], arrivals: [Size]) -> Home {
+  require arrivals.all(number => number < lines.size)
+  claim result.next_call(job) is some(performed)
+    and performed <= lines.size
+    and lines_of(result.files, file) == lines[..performed]
+
+  var home = Home.new(Map())
+  home.add_deputy(job)
+  for number in arrivals {
+    invariant home.next_call(job) is some(performed)
+      and performed <= lines.size
+      and lines_of(home.files, file) == lines[..performed]
+
+    _ = home.serve(Call { job, number, request: :append(file, lines[number]) }, 0)
+  }
+
+  home
+}
