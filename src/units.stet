@@ -7,6 +7,10 @@ pub type JobId = distinct Int
 // Simulated time, either since the run began or as a length.
 pub type Millis = Int
 
+// A time that a scenario gives. The limit, a year, keeps the arithmetic in range.
+pub const max_delay = 365 * 24 * 3_600_000
+pub type Delay = Int where 0 <= it <= max_delay
+
 // Computing, in the nanoseconds that it takes on an idle machine whose speed is 100%.
 pub type Work = Int
 pub const work_per_ms = 1_000_000

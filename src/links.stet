@@ -1,0 +1,41 @@
+// How the hosts are connected. Hosts know these figures, but not which messages will be lost.
+import ./units { Delay, HostId, Millis }
+
+// Every message takes this long to handle, even one that a host sends to itself.
+const handling_ms = 1
+
+pub type Bandwidth = Int where 1 <= it <= 1_000_000  // megabytes a second
+
+// A link that lost everything would hold a job for ever. An outage does that for a while.
+pub type Chance = Int where 0 <= it <= 99  // percent
+
+pub data Link {
+  latency: Delay = 2,
+  jitter: Delay = 0,  // Each message is delayed by up to this much more.
+  bandwidth: Bandwidth = 100,
+  loss: Chance = 0,
+  duplicates: Chance = 0,
+}
+
+pub fn Link.least_delay(self, megabytes: Size) -> Millis {
+  handling_ms + @latency + (megabytes * 1000).ceil_div(@bandwidth)
+}
+
+// How long to wait for a reply before the message, or the reply, must have been lost.
+pub fn Link.timeout(self, megabytes: Size) -> Millis {
+  @least_delay(megabytes) + @least_delay(0) + 2 * @jitter + 1
+}
+
+// Two hosts, in either order.
+pub type Pair { low: HostId, high: HostId }
+
+pub fn Pair.new(a: HostId, b: HostId) -> Pair {
+  if Int(a) <= Int(b) { Pair { low: a, high: b } } else { Pair { low: b, high: a } }
+}
+
+pub data Wiring { usual: Link = Link {}, special: Map<Pair, Link> = Map() }
+
+pub fn Wiring.between(self, a: HostId, b: HostId) -> Link {
+  if a == b { return Link { latency: 0 } }
+  @special.get(Pair(a, b)) else @usual
+}
