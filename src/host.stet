@@ -1,0 +1,132 @@
+// The rules that each workstation follows. A host knows only its own state and the events that it's
+// given, and all that it can do is send packets.
+import ./home { Answer, Call, Files, Home }
+import ./machine { Load, Machine, fully_busy }
+import ./network { Packet }
+import ./process { Process }
+import ./units { HostId, JobId, Millis, Work }
+
+// A job at home calls its deputy by the same messages as one that's away.
+pub type Message = call(Call) | answer(job: JobId, number: Size, Answer)
+
+pub type Event = start(Process) | message(from: HostId, Message) | alarm
+
+// A process that's running here, and what this host keeps about it.
+type Resident { process: Process, has_called: Bool = false }
+
+// A call that's waiting for a pipe, and where to send its answer.
+type Parked { call: Call, caller: HostId }
+
+pub type Host {
+  pub readonly id: HostId,
+  pub readonly home: Home,
+  machine: Machine,
+  now: Millis = 0,
+  residents: List<Resident> = [],
+  parked: List<Parked> = [],
+  outbox: List<Packet<Message>> = [],
+}
+
+pub fn Host.new(id: HostId, machine: Machine, take files: Files) -> Host {
+  Host { id, machine, home: Home(files) }
+}
+
+// Returns the packets to send. The caller has to give the host an event by its `next_alarm`.
+pub fn Host.handle(edit self, now: Millis, take event: Event) -> List<Packet<Message>> {
+  require now >= @now
+
+  @compute_until(now)
+  match take event {
+    :start(process) => {
+      @home.add_deputy(process.job)
+      @residents.push(Resident { process })
+    }
+    :message(from, message) => @receive(from, message)
+    :alarm => {}
+  }
+
+  @send_calls()
+  replace(edit @outbox, [])
+}
+
+pub fn Host.next_alarm(self) -> Millis? {
+  rate = @work_rate()
+  @residents
+    .filter_map(resident => {
+      :computing(left) = resident.process.state else return none
+      @now + left.ceil_div(rate)
+    })
+    .min()
+}
+
+// The pipe that one of this home's jobs is waiting for.
+pub fn Host.awaited_pipe(self, job: JobId) -> Text? {
+  parked = try @parked.first_where(parked => parked.call.job == job)
+  if parked.call.request is :receive(pipe) { pipe } else { none }
+}
+
+fn Host.send(edit self, to: HostId, take message: Message) {
+  @outbox.push(Packet { from: @id, to, message })
+}
+
+fn Host.receive(edit self, from: HostId, take message: Message) {
+  match take message {
+    :call(call) => @serve(call, from)
+    :answer(job, number, answer) => @take_answer(job, number, answer)
+  }
+}
+
+// Running processes
+
+fn Host.work_rate(self) -> Work {
+  computing = @residents.count(resident => resident.process.state is :computing(_))
+  memory = @residents.sum(resident => Int(resident.process.memory))
+  @machine.work_rate(Load { busy: computing * fully_busy, memory })
+}
+
+fn Host.compute_until(edit self, now: Millis) {
+  share = @work_rate() * (now - @now)
+  for edit resident in @residents { _ = resident.process.compute(share) }
+  @now = now
+}
+
+fn Host.send_calls(edit self) {
+  for edit resident in @residents {
+    if resident.has_called { continue }
+    call = resident.process.open_call() else continue
+    resident.has_called = true
+    @outbox.push(Packet { from: @id, to: resident.process.home, message: :call(call) })
+  }
+}
+
+fn Host.find_resident(self, job: JobId) -> Int? {
+  @residents.find_where(resident => resident.process.job == job)
+}
+
+fn Host.take_answer(edit self, job: JobId, number: Size, answer: Answer) {
+  index = @find_resident(job) else return
+  edit resident = @residents[index]
+  if not resident.process.take_answer(number, answer) { return }
+  resident.has_called = false
+  if resident.process.state is :exited { _ = @residents.remove(index) }
+}
+
+// Acting for jobs whose home this is
+
+fn Host.serve(edit self, call: Call, caller: HostId) {
+  match @home.serve(call, @now) {
+    :answered(answer) => {
+      @send(caller, :answer(call.job, call.number, answer))
+      if call.request is :send(pipe, _) { @wake_reader(pipe) }
+    }
+    :waiting => @parked.push(Parked { call, caller })
+    :ignored => {}
+  }
+}
+
+// The job that has waited longest gets the message.
+fn Host.wake_reader(edit self, pipe: Text) {
+  index = @parked.find_where(parked => parked.call.request == :receive(pipe)) else return
+  parked = @parked.remove(index)
+  @serve(parked.call, parked.caller)
+}
