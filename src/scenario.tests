@@ -1,0 +1,61 @@
+const sample = """
+  host a
+  host b speed 250% memory 2GB
+  host c
+  network latency 5ms loss 10%
+  link c a jitter 1s bandwidth 3MB/s duplicates 4%
+  outage b a from 1s to 1m
+  file b in first line
+  file b in second
+  job j home b start 2s memory 30MB
+    repeat 2
+      compute 1ms
+    end
+  end
+  """
+
+test "each kind of statement" {
+  scenario = parse(sample)
+  (a, b, c) = (HostId(0), HostId(1), HostId(2))
+  expect scenario.host(a).machine == Machine { speed: 100, memory: 1024 }
+  expect scenario.host(b).machine == Machine { speed: 250, memory: 2000 }
+  expect scenario.host(b).files["in"] == ["first line", "second"]
+  expect scenario.wiring.between(a, b) == Link { latency: 5, loss: 10 }
+  expect scenario.wiring.between(a, c)
+    == Link { latency: 5, jitter: 1000, bandwidth: 3, loss: 10, duplicates: 4 }
+  expect scenario.outages == [Outage { hosts: Pair(a, b), from: 1000, to: 60_000 }]
+
+  script: List<Step> = [:repeat(2), :compute(1_000_000), :end]
+  expect scenario.jobs == [Job { name: "j", home: b, start: 2000, memory: 30, script }]
+}
+
+fn mistake_in(text: Str) -> Text {
+  _ = parse("host a\nhost b\n{text}") catch mistake {
+    return "{mistake.line_number}: {mistake.message}"
+  }
+
+  "none"
+}
+
+expect mistake_in("hots c") == "3: `hots` isn't a statement"
+expect mistake_in("host a") == "3: there's already a host `a`"
+expect mistake_in("host c speed 0%") == "3: expected a whole number from 1% to 10000%"
+expect mistake_in("host c color red") == "3: a host has no `color`"
+expect mistake_in("network loss 100%") == "3: expected a whole number from 0% to 99%"
+expect mistake_in("link a b\nnetwork") == "4: `network` goes before every `link`"
+expect mistake_in("link a a") == "3: expected two different hosts"
+expect mistake_in("outage a b from 2s to 2s") == "3: an outage has to end after it begins"
+expect mistake_in("job j home c\nend") == "3: there's no host `c` above this line"
+expect mistake_in("job j\nend") == "3: expected `home`"
+expect mistake_in("job j home a") == "3: this has no `end`"
+expect mistake_in("job j home a\nend\njob j home b\nend") == "5: there's already a job `j`"
+
+test "a damaged scenario is read or refused, with no panic" (position: u16, new_byte: u8?) {
+  var bytes = copy sample.bytes
+  index = Int(position) % bytes.size
+  if new_byte is some(byte) { bytes[index] = byte } else { bytes.truncate(index) }
+  _ = parse(bytes.utf8_lossy()) catch mistake {
+    expect 1 <= mistake.line_number <= sample.lines().size + 1
+    return
+  }
+}
