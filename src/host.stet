@@ -65,6 +65,11 @@ pub fn Host.awaited_pipe(self, job: JobId) -> Text? {
   if parked.call.request is :receive(pipe) { pipe } else { none }
 }
 
+// True if each of this home's jobs has ended, or is waiting for a pipe.
+pub fn Host.has_nothing_to_expect(self) -> Bool {
+  @home.deputies.count((_, deputy) => deputy.status is :running) == @parked.size
+}
+
 fn Host.send(edit self, to: HostId, take message: Message) {
   @outbox.push(Packet { from: @id, to, message })
 }

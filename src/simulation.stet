@@ -1,0 +1,84 @@
+// Drives the hosts: it keeps the clock, starts the jobs and carries packets over the network.
+import ./home { Deputy }
+import ./host { Event, Host, Message }
+import ./network { Network }
+import ./process { Process }
+import ./scenario { Scenario }
+import ./units { HostId, JobId, Millis }
+
+// Something that a user does at a host.
+type Action { at: Millis, host: HostId, event: Event }
+
+pub type Simulation {
+  pub readonly now: Millis = 0,
+  pub readonly hosts: List<Host>,
+  pub readonly network: Network<Message>,
+  alarms: List<Millis?>,   // each host's `next_alarm`
+  actions: Deque<Action>,  // in order of time
+}
+
+pub fn Simulation.new(scenario: Scenario, seed: Int) -> Simulation {
+  var hosts = List<Host>(), actions = List<Action>()
+  for index, station in scenario.hosts {
+    hosts.push(Host(HostId(index), station.machine, station.files))
+  }
+
+  for index, job in scenario.jobs {
+    process = Process(JobId(index), job.home, job.memory, job.script)
+    actions.push(Action { at: job.start, host: job.home, event: :start(process) })
+  }
+
+  actions.sort_by(action => action.at)
+  Simulation {
+    alarms: hosts.map(host => host.next_alarm()),
+    hosts,
+    network: network.new<Message>(scenario.wiring, scenario.outages, seed),
+    actions: Deque.of(actions),
+  }
+}
+
+// Runs until each job has ended, or is waiting for a pipe that no job is left to write.
+pub fn run(scenario: Scenario, seed: Int) -> Simulation {
+  var simulation = Simulation(scenario, seed)
+  while not simulation.is_over() { simulation.step() }
+  simulation
+}
+
+pub fn Simulation.is_over(self) -> Bool {
+  @actions.is_empty() and @hosts.all(host => host.has_nothing_to_expect())
+}
+
+// Moves the clock on to the next moment at which something happens, and does all that's due.
+pub fn Simulation.step(edit self) {
+  @now = earliest([earliest(@alarms), @actions.first()?.at, @network.next_arrival()])
+    else panic("a job that isn't over has an alarm or a packet to come")
+
+  while @actions.first() is some(action) and action.at == @now {
+    @handle(action.host, action.event)
+    @actions.pop_front()
+  }
+
+  while @network.deliver(@now) is some(packet) {
+    @handle(packet.to, :message(packet.from, packet.message))
+  }
+
+  for index in 0..@hosts.size {
+    if @alarms[index] == @now { @handle(HostId(index), :alarm) }
+  }
+}
+
+fn earliest(times: [Millis?]) -> Millis? { times.filter_map(time => time).min() }
+
+fn Simulation.handle(edit self, id: HostId, take event: Event) {
+  edit host = @hosts[Int(id)]
+  for packet in host.handle(@now, event) { @network.send(packet, @now) }
+  @alarms[Int(id)] = host.next_alarm()
+}
+
+pub fn Simulation.deputy(self, job: JobId) -> read Deputy {
+  for host in @hosts {
+    if host.home.deputies.get(job) is some(deputy) { return deputy }
+  }
+
+  panic("a job has a deputy once it has started")
+}
