@@ -38,8 +38,8 @@ pub fn Words.keyword(edit self, keyword: Str) {
 // Takes the rest of the line, which may be empty.
 pub fn Words.text(edit self) -> Text { replace(edit @rest, "") }
 
-pub fn Words.finish(edit self) {
-  if @next() is some(word) { fail @mistake("unexpected `{word}`") }
+pub fn Words.finish(self) {
+  if not @rest.is_empty() { fail @mistake("unexpected `{@rest}`") }
 }
 
 pub fn Words.count(edit self, low: Int, high: Int, unit: Str = "") -> Int {
