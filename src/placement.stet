@@ -1,0 +1,83 @@
+// Decides whether a job is better off elsewhere, by weighing crowding against calling home.
+//
+// A host can't see what a job will do next. So for each other host, it adds up what the job has
+// done during the stretch in which that host would have been better, and expects as much again.
+// Like renting until the rent has matched the price, this never pays much for a brief change.
+import ./links { Link }
+import ./machine { Load, Machine, fully_busy }
+import ./units { HostId, JobId, Megabytes, Millis, Work }
+
+pub data Activity { work: Work = 0, calls: Int = 0 } where work >= 0 and calls >= 0
+
+pub fn Activity.plus(self, other: Activity) -> Activity {
+  Activity { work: @work + other.work, calls: @calls + other.calls }
+}
+
+// A host as one job would find it. `others` leaves out that job.
+pub data Site { host: HostId, machine: Machine, others: Load, home_link: Link }
+
+// A job that might move, and what it's expected to do.
+pub data Prospect { job: JobId, memory: Megabytes, forecast: Activity }
+
+// Only this module can make a Move, and a process can't be sent without one.
+pub type Move {
+  pub readonly job: JobId,
+  pub readonly from: HostId,
+  pub readonly to: HostId,
+  pub readonly saving: Millis,
+  pub readonly cost: Millis,
+}
+  claim @saving > @cost
+
+pub fn Move.gain(self) -> Millis { @saving - @cost }
+
+// `link` joins the two hosts.
+pub fn weigh(prospect: Prospect, here: Site, there: Site, link: Link) -> Move? {
+  claim (result is not none)
+    == (saving(prospect, here, there) > transfer_time(link, prospect.memory))
+  claim if result is some(move) {
+    move.job == prospect.job
+      and move.from == here.host
+      and move.to == there.host
+      and move.saving == saving(prospect, here, there)
+      and move.cost == transfer_time(link, prospect.memory)
+  }
+
+  // No job goes to a host where it would neither compute faster nor reach home sooner.
+  claim if result is not none {
+    there.work_rate(prospect.memory) > here.work_rate(prospect.memory)
+      or call_time(there.home_link) < call_time(here.home_link)
+  }
+
+  saved = saving(prospect, here, there)
+  cost = transfer_time(link, prospect.memory)
+  if saved <= cost { return none }
+  Move { job: prospect.job, from: here.host, to: there.host, saving: saved, cost }
+}
+
+pub fn saving(prospect: Prospect, here: Site, there: Site) -> Millis {
+  here.time_for(prospect) - there.time_for(prospect)
+}
+
+fn Site.time_for(self, prospect: Prospect) -> Millis {
+  computing = prospect.forecast.work / @work_rate(prospect.memory)
+  computing + prospect.forecast.calls * call_time(@home_link)
+}
+
+fn Site.work_rate(self, memory: Megabytes) -> Work {
+  @machine.work_rate(@others.plus(Load { busy: fully_busy, memory }))
+}
+
+// The average time for a call and its answer, with a timeout for each try in which either is lost.
+fn call_time(link: Link) -> Millis {
+  both_arrive = (100 - link.loss) * (100 - link.loss)  // of 10,000
+  2 * link.least_delay(0) + link.jitter + link.timeout(0) * (10_000 - both_arrive) / both_arrive
+}
+
+// The average time for which a moving job is frozen. A lost image has to be sent again whole.
+fn transfer_time(link: Link, memory: Megabytes) -> Millis {
+  // No estimate is less than the link needs to carry the job once.
+  claim result > link.latency and (result - link.latency) * link.bandwidth >= memory * 1000
+
+  link.least_delay(memory) + link.jitter / 2 + link.timeout(memory) * link.loss / (100 - link.loss)
+}
