@@ -1,18 +1,32 @@
 // The rules that each workstation follows. A host knows only its own state and the events that it's
 // given, and all that it can do is send packets.
+part transfers
+
 import ./home { Answer, Call, Files, Home }
+import ./links { Wiring }
 import ./machine { Load, Machine, fully_busy }
 import ./network { Packet }
+import ./placement { Move }
 import ./process { Process }
 import ./units { HostId, JobId, Millis, Work }
 
+// The longest that a host adds to a timeout when a call goes unanswered.
+const max_backoff = 1000
+
 // A job at home calls its deputy by the same messages as one that's away.
-pub type Message = call(Call) | answer(job: JobId, number: Size, Answer)
+pub type Message =
+  | call(Call)
+  | answer(job: JobId, number: Size, Answer)
+  | image(Image)
+  | arrived(Trip)
 
 pub type Event = start(Process) | message(from: HostId, Message) | alarm
 
 // A process that's running here, and what this host keeps about it.
-type Resident { process: Process, has_called: Bool = false }
+type Resident { process: Process, moves: Size = 0, sent: Sent? = none }
+
+// When the open call was first sent from this host, and when to repeat it.
+type Sent { first: Millis, again: Millis? }
 
 // A call that's waiting for a pipe, and where to send its answer.
 type Parked { call: Call, caller: HostId }
@@ -20,15 +34,19 @@ type Parked { call: Call, caller: HostId }
 pub type Host {
   pub readonly id: HostId,
   pub readonly home: Home,
+  pub readonly departures: List<Departure> = [],
+  pub readonly arrivals: Map<Trip, Millis> = Map(),
   machine: Machine,
+  wiring: Wiring,
   now: Millis = 0,
   residents: List<Resident> = [],
+  leaving: List<Leaving> = [],
   parked: List<Parked> = [],
   outbox: List<Packet<Message>> = [],
 }
 
-pub fn Host.new(id: HostId, machine: Machine, take files: Files) -> Host {
-  Host { id, machine, home: Home(files) }
+pub fn Host.new(id: HostId, machine: Machine, take wiring: Wiring, take files: Files) -> Host {
+  Host { id, machine, wiring, home: Home(files) }
 }
 
 // Returns the packets to send. The caller has to give the host an event by its `next_alarm`.
@@ -46,18 +64,22 @@ pub fn Host.handle(edit self, now: Millis, take event: Event) -> List<Packet<Mes
   }
 
   @send_calls()
+  @send_images()
   replace(edit @outbox, [])
 }
 
 pub fn Host.next_alarm(self) -> Millis? {
   rate = @work_rate()
-  @residents
-    .filter_map(resident => {
-      :computing(left) = resident.process.state else return none
-      @now + left.ceil_div(rate)
-    })
-    .min()
+  running = @residents.filter_map(resident => {
+    if resident.process.state is :computing(left) { return @now + left.ceil_div(rate) }
+    (try resident.sent).again
+  })
+
+  (running + @leaving.map(leaving => leaving.send_at)).min()
 }
+
+// The jobs that are running here. One that's frozen for a move isn't running anywhere.
+pub fn Host.running_jobs(self) -> List<JobId> { @residents.map(resident => resident.process.job) }
 
 // The pipe that one of this home's jobs is waiting for.
 pub fn Host.awaited_pipe(self, job: JobId) -> Text? {
@@ -78,6 +100,8 @@ fn Host.receive(edit self, from: HostId, take message: Message) {
   match take message {
     :call(call) => @serve(call, from)
     :answer(job, number, answer) => @take_answer(job, number, answer)
+    :image(image) => @admit(image)
+    :arrived(trip) => @leaving.retain(leaving => leaving.image.trip() != trip)
   }
 }
 
@@ -95,12 +119,17 @@ fn Host.compute_until(edit self, now: Millis) {
   @now = now
 }
 
+// Sends each new call, and repeats those that are overdue, less often the longer they've waited.
 fn Host.send_calls(edit self) {
   for edit resident in @residents {
-    if resident.has_called { continue }
+    if resident.sent is some(sent) and not (sent.again is some(due) and due <= @now) { continue }
     call = resident.process.open_call() else continue
-    resident.has_called = true
-    @outbox.push(Packet { from: @id, to: resident.process.home, message: :call(call) })
+    home = resident.process.home
+    @outbox.push(Packet { from: @id, to: home, message: :call(call) })
+
+    first = resident.sent?.first else @now
+    wait = @wiring.between(@id, home).timeout(0) + min((@now - first) / 8, max_backoff)
+    resident.sent = Sent { first, again: if home == @id { none } else { @now + wait } }
   }
 }
 
@@ -112,7 +141,7 @@ fn Host.take_answer(edit self, job: JobId, number: Size, answer: Answer) {
   index = @find_resident(job) else return
   edit resident = @residents[index]
   if not resident.process.take_answer(number, answer) { return }
-  resident.has_called = false
+  resident.sent = none
   if resident.process.state is :exited { _ = @residents.remove(index) }
 }
 
@@ -124,8 +153,17 @@ fn Host.serve(edit self, call: Call, caller: HostId) {
       @send(caller, :answer(call.job, call.number, answer))
       if call.request is :send(pipe, _) { @wake_reader(pipe) }
     }
-    :waiting => @parked.push(Parked { call, caller })
+    :waiting => @park(call, caller)
     :ignored => {}
+  }
+}
+
+// A call that's repeated keeps its place in the line, but it may now come from another host.
+fn Host.park(edit self, call: Call, caller: HostId) {
+  if edit @parked.first_where(parked => parked.call.job == call.job) is some(parked) {
+    parked.caller = caller
+  } else {
+    @parked.push(Parked { call, caller })
   }
 }
 

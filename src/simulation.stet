@@ -20,7 +20,7 @@ pub type Simulation {
 pub fn Simulation.new(scenario: Scenario, seed: Int) -> Simulation {
   var hosts = List<Host>(), actions = List<Action>()
   for index, station in scenario.hosts {
-    hosts.push(Host(HostId(index), station.machine, station.files))
+    hosts.push(Host(HostId(index), station.machine, scenario.wiring, station.files))
   }
 
   for index, job in scenario.jobs {

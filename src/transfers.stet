@@ -1,0 +1,49 @@
+// Carries a process from one host to another.
+//
+// The sender freezes it, and sends the image until that's acknowledged. It never gives up and
+// resumes the process, since it can't tell a lost image from a lost acknowledgment.
+part of host
+
+// A job's moves are numbered from 1.
+pub data Trip { job: JobId, number: Size }
+
+pub data Image { process: Process, move: Move, number: Size }
+pub data Departure { at: Millis, move: Move, trip: Trip }
+
+type Leaving { image: Image, send_at: Millis }
+
+fn Image.trip(self) -> Trip { Trip { job: @process.job, number: @number } }
+
+fn Host.depart(edit self, move: Move) {
+  index = @find_resident(move.job) else panic("a move is for a job that's here")
+  resident = @residents.remove(index)
+  image = Image { process: resident.process, move, number: resident.moves + 1 }
+  @departures.push(Departure { at: @now, move, trip: image.trip() })
+  @leaving.push(Leaving { image, send_at: @now })
+}
+
+fn Host.send_images(edit self) {
+  for edit leaving in @leaving {
+    if leaving.send_at > @now { continue }
+    to = leaving.image.move.to
+    megabytes = leaving.image.process.memory
+    @outbox.push(Packet { from: @id, to, megabytes, message: :image(leaving.image) })
+    leaving.send_at = @now + @wiring.between(@id, to).timeout(megabytes)
+  }
+}
+
+fn Host.admit(edit self, image: Image) {
+  // However often an image arrives, only its first copy starts the process.
+  claim @arrivals.has(image.trip())
+  claim if (old @arrivals).has(image.trip()) {
+    identical(@residents, old @residents)
+  } else {
+    @residents.size == (old @residents).size + 1
+  }
+
+  trip = image.trip()
+  @send(image.move.from, :arrived(trip))
+  if @arrivals.has(trip) { return }
+  @arrivals[trip] = @now
+  @residents.push(Resident { process: image.process, moves: image.number })
+}
