@@ -1,14 +1,15 @@
 // The rules that each workstation follows. A host knows only its own state and the events that it's
 // given, and all that it can do is send packets.
-part transfers
+part balancing, transfers
 
+import ./habits { Habits }
 import ./home { Answer, Call, Files, Home }
 import ./links { Wiring }
 import ./machine { Load, Machine, fully_busy }
 import ./network { Packet }
-import ./placement { Move }
+import ./placement { Activity, Move, Prospect, Site }
 import ./process { Process }
-import ./units { HostId, JobId, Millis, Work }
+import ./units { HostId, JobId, Megabytes, Millis, Work }
 
 // The longest that a host adds to a timeout when a call goes unanswered.
 const max_backoff = 1000
@@ -17,13 +18,17 @@ const max_backoff = 1000
 pub type Message =
   | call(Call)
   | answer(job: JobId, number: Size, Answer)
+  | report(Report)
+  | offer(Offer)
+  | accept(JobId, Report)
+  | coming(Trip, Megabytes)  // renews a reservation during a long transfer
   | image(Image)
   | arrived(Trip)
 
 pub type Event = start(Process) | message(from: HostId, Message) | alarm
 
 // A process that's running here, and what this host keeps about it.
-type Resident { process: Process, moves: Size = 0, sent: Sent? = none }
+type Resident { process: Process, moves: Size = 0, sent: Sent? = none, habits: Habits = Habits() }
 
 // When the open call was first sent from this host, and when to repeat it.
 type Sent { first: Millis, again: Millis? }
@@ -43,6 +48,13 @@ pub type Host {
   leaving: List<Leaving> = [],
   parked: List<Parked> = [],
   outbox: List<Packet<Message>> = [],
+
+  // A host has no peers and no reviews until it joins a club.
+  peers: List<HostId> = [],
+  next_review: Millis? = none,
+  heard: Map<HostId, Heard> = Map(),
+  expected: List<Reservation> = [],
+  offer: OpenOffer? = none,
 }
 
 pub fn Host.new(id: HostId, machine: Machine, take wiring: Wiring, take files: Files) -> Host {
@@ -63,6 +75,7 @@ pub fn Host.handle(edit self, now: Millis, take event: Event) -> List<Packet<Mes
     :alarm => {}
   }
 
+  if @next_review is some(due) and due <= now { @review() }
   @send_calls()
   @send_images()
   replace(edit @outbox, [])
@@ -70,12 +83,14 @@ pub fn Host.handle(edit self, now: Millis, take event: Event) -> List<Packet<Mes
 
 pub fn Host.next_alarm(self) -> Millis? {
   rate = @work_rate()
-  running = @residents.filter_map(resident => {
+  var alarms = @residents.filter_map(resident => {
     if resident.process.state is :computing(left) { return @now + left.ceil_div(rate) }
     (try resident.sent).again
   })
 
-  (running + @leaving.map(leaving => leaving.send_at)).min()
+  for leaving in @leaving { alarms.push(leaving.send_at) }
+  if @next_review is some(due) { alarms.push(due) }
+  alarms.min()
 }
 
 // The jobs that are running here. One that's frozen for a move isn't running anywhere.
@@ -100,6 +115,10 @@ fn Host.receive(edit self, from: HostId, take message: Message) {
   match take message {
     :call(call) => @serve(call, from)
     :answer(job, number, answer) => @take_answer(job, number, answer)
+    :report(report) => @heard[from] = Heard { report, at: @now }
+    :offer(offer) => @consider(offer)
+    :accept(job, report) => @take_acceptance(from, job, report)
+    :coming(trip, memory) => if not @arrivals.has(trip) { @reserve(trip.job, memory) }
     :image(image) => @admit(image)
     :arrived(trip) => @leaving.retain(leaving => leaving.image.trip() != trip)
   }
@@ -114,8 +133,13 @@ fn Host.work_rate(self) -> Work {
 }
 
 fn Host.compute_until(edit self, now: Millis) {
-  share = @work_rate() * (now - @now)
-  for edit resident in @residents { _ = resident.process.compute(share) }
+  elapsed = now - @now
+  if elapsed == 0 { return }
+  share = @work_rate() * elapsed
+  for edit resident in @residents {
+    resident.habits.note_time(elapsed, resident.process.compute(share))
+  }
+
   @now = now
 }
 
@@ -142,6 +166,7 @@ fn Host.take_answer(edit self, job: JobId, number: Size, answer: Answer) {
   edit resident = @residents[index]
   if not resident.process.take_answer(number, answer) { return }
   resident.sent = none
+  resident.habits.note_call()
   if resident.process.state is :exited { _ = @residents.remove(index) }
 }
 

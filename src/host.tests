@@ -1,6 +1,5 @@
 import ./home { Request }
 import ./links { Link }
-import ./placement { Activity, Prospect, Site }
 import ./process { Step }
 import ./units { work_per_ms }
 
@@ -113,4 +112,17 @@ test "a reader that moves while it waits is answered at its new host" {
   for caller in [here, there] { _ = host.hear(caller, call(bob, 0, :receive("p"))) }
   expect host.hear(here, call(ann, 0, :send("p", "hi")))[1] == (there, :answer(bob, 0, :line("hi")))
   expect host.awaited_pipe(bob) is none
+}
+
+test "a job that grows after its offer is weighed again, and stays" {
+  growth = each(1, 900)
+  var host = idle_host()
+  host.join([there])
+  host.start_job(0, ann, [:compute(501 * work_per_ms), :grow(growth), :compute(9000 * work_per_ms)])
+  report = Report { machine: Machine { speed: 400 }, running: Load {}, expected: [] }
+  _ = host.hear(there, :report(report))
+  expect host.handle(500, :alarm).any(packet => packet.message is :offer(_))
+  _ = host.handle(501, :alarm)
+  _ = host.hear(there, :accept(ann, report))
+  expect host.running_jobs() == if growth == 1 { List<JobId>() } else { [ann] }
 }

@@ -6,6 +6,8 @@ import ./process { Process }
 import ./scenario { Scenario }
 import ./units { HostId, JobId, Millis }
 
+pub type Policy = share_jobs | stay_home
+
 // Something that a user does at a host.
 type Action { at: Millis, host: HostId, event: Event }
 
@@ -17,10 +19,13 @@ pub type Simulation {
   actions: Deque<Action>,  // in order of time
 }
 
-pub fn Simulation.new(scenario: Scenario, seed: Int) -> Simulation {
+pub fn Simulation.new(scenario: Scenario, policy: Policy, seed: Int) -> Simulation {
   var hosts = List<Host>(), actions = List<Action>()
-  for index, station in scenario.hosts {
-    hosts.push(Host(HostId(index), station.machine, scenario.wiring, station.files))
+  ids = List.filled_by(scenario.hosts.size, index => HostId(index))
+  for id in ids {
+    var host = Host(id, scenario.host(id).machine, scenario.wiring, scenario.host(id).files)
+    if policy is :share_jobs { host.join(ids.filter(peer => peer != id)) }
+    hosts.push(host)
   }
 
   for index, job in scenario.jobs {
@@ -38,8 +43,8 @@ pub fn Simulation.new(scenario: Scenario, seed: Int) -> Simulation {
 }
 
 // Runs until each job has ended, or is waiting for a pipe that no job is left to write.
-pub fn run(scenario: Scenario, seed: Int) -> Simulation {
-  var simulation = Simulation(scenario, seed)
+pub fn run(scenario: Scenario, policy: Policy, seed: Int) -> Simulation {
+  var simulation = Simulation(scenario, policy, seed)
   while not simulation.is_over() { simulation.step() }
   simulation
 }

@@ -3,7 +3,7 @@ import ./scenario
 const first = JobId(0)
 const second = JobId(1)
 
-fn run_text(text: Str) -> Simulation { run(scenario.parse(text), 1) }
+fn run_text(text: Str) -> Simulation { run(scenario.parse(text), :share_jobs, 1) }
 
 test "a lone job takes its work over the speed, 2ms for each call, and 1ms to exit" {
   simulation = run_text("host a speed 50%\njob j home a start 1s\ncompute 3s\nprint hi\nend")
@@ -45,3 +45,66 @@ test "the run ends if a job waits for a pipe that nobody at its home will write"
 }
 
 expect run_text("").now == 0
+
+// The hosts that a job was sent to, in order.
+fn Simulation.route(self, job: JobId) -> List<Int> {
+  departures = @hosts.flat_map(host => host.departures).filter(each => each.trip.job == job)
+  departures.sorted_by(each => each.trip.number).map(each => Int(each.move.to))
+}
+
+fn computing_jobs(homes: [Str]) -> Text {
+  var text = ""
+  for index, home in homes {
+    text += "job j{index} home {home} memory 50MB\ncompute 20s\nend\n"
+  }
+
+  text
+}
+
+test "a crowd spreads out, one job to each machine, and stays there" {
+  simulation = run_text("host a\nhost b\nhost c\n" + computing_jobs(["a", "a", "a"]))
+  expect [0, 1, 2].map(job => simulation.route(JobId(job))).sorted() == [[], [1], [2]]
+  expect simulation.now < 23_000
+}
+
+test "three jobs on two equal machines don't chase each other" {
+  simulation = run_text("host a\nhost b\n" + computing_jobs(["a", "a", "a"]))
+  expect simulation.hosts.sum(host => host.departures.count(each => each.at < 20_000)) == 1
+}
+
+test "hosts don't all pile onto the same quiet machine" {
+  club = "host a\nhost b\nhost c\nhost quiet\nnetwork bandwidth 10MB/s\n"
+  simulation = run_text(club + computing_jobs(["a", "a", "b", "b", "c", "c"]))
+  expect simulation.hosts.sum(host => host.departures.count(each => each.at < 30_000)) == 1
+}
+
+const far_and_fast = "host a\nhost b speed 400%\nnetwork latency 20ms\n"
+
+test "a job leaves to compute, and comes back when it turns to its files" {
+  simulation = run_text(
+    far_and_fast + "job j home a memory 20MB\ncompute 20s\nrepeat 2000\nappend f $round\nend\nend"
+  )
+  expect simulation.route(first) == [1, 0]
+  expect simulation.hosts[0].home.files["f"] == List.filled_by(2000, index => "{index + 1}")
+}
+
+test "a job that mostly uses files never leaves" {
+  job = "job j home a\nrepeat 2000\ncompute 10ms\nappend f x\nend\nend"
+  expect run_text(far_and_fast + job).route(first) == []
+}
+
+test "a short burst of calls doesn't bring a heavy job back" {
+  steps = "compute 10m\nrepeat 50\nappend f x\nend\ncompute 1m"
+  expect run_text(far_and_fast + "job j home a memory 900MB\n{steps}\nend").route(first) == [1]
+}
+
+test "a job leaves a machine that it has outgrown" {
+  club = "host a memory 100MB\nhost b\n"
+  expect run_text(club + "job j home a\ncompute 20s\nend").route(first) == []
+  expect run_text(club + "job j home a\ngrow 300MB\ncompute 20s\nend").route(first) == [1]
+}
+
+test "a machine that's cut off is passed over for one that can be reached" {
+  club = far_and_fast + "host c speed 200%\noutage a b from 1s to 1h\n"
+  expect run_text(club + "job j home a start 1s\ncompute 4s\nend").route(first)[0] == 2
+}

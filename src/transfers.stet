@@ -45,5 +45,6 @@ fn Host.admit(edit self, image: Image) {
   @send(image.move.from, :arrived(trip))
   if @arrivals.has(trip) { return }
   @arrivals[trip] = @now
+  @expected.retain(reservation => reservation.job != trip.job)
   @residents.push(Resident { process: image.process, moves: image.number })
 }

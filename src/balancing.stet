@@ -1,0 +1,145 @@
+// Chooses which jobs to move.
+//
+// At each review, a host reports its load to its peers, and offers the job that would gain most.
+// Reports go out of date, and many hosts may pick the same quiet peer. So the peer weighs the offer
+// against its real load, and if it accepts, counts the job as its own until that arrives.
+part of host
+
+const review_period = 500
+
+// A report or a reservation lapses if it isn't renewed for this long.
+const memory_span = 4 * review_period
+
+// `expected` has the jobs that the host has accepted, but which haven't arrived.
+pub data Report { machine: Machine, running: Load, expected: List<Reservation> }
+pub data Reservation { job: JobId, memory: Megabytes, until: Millis }
+pub data Offer { prospect: Prospect, home: HostId, origin: Site }
+
+type Heard { report: Report, at: Millis }
+type OpenOffer { job: JobId, to: HostId, until: Millis }
+
+// Hosts review at different moments, so that each can hear what the one before it did.
+pub fn Host.join(edit self, take peers: List<HostId>) {
+  if peers.is_empty() { return }
+  @next_review = @now + review_period + review_period * Int(@id) / (peers.size + 1)
+  @peers = peers
+}
+
+fn Host.review(edit self) {
+  @next_review = @now + review_period
+  @expected.retain(reservation => reservation.until > @now)
+  @update_habits()
+
+  report = @report()
+  for peer in copy @peers { @send(peer, :report(report)) }
+  for leaving in @leaving {
+    message = Message.coming(leaving.image.trip(), leaving.image.process.memory)
+    @outbox.push(Packet { from: @id, to: leaving.image.move.to, message })
+  }
+
+  if @offer is some(open) and open.until > @now { return }
+  @offer = none
+  if @best_move() is some(move) { @make_offer(move) }
+}
+
+fn Host.update_habits(edit self) {
+  total = @report()
+  peers = @heard.keys()
+  for index in 0..@residents.size {
+    resident = @residents[index]
+    here = @own_site(resident, total)
+    var habits = resident.habits
+    habits.review(peers, (peer, forecast) => {
+      there = @site(peer, @heard[peer].report, resident.process.job, resident.process.home)
+      placement.saving(resident.prospect(forecast), here, there) > 0
+    })
+
+    @residents[index].habits = habits
+  }
+}
+
+fn Host.best_move(self) -> Move? {
+  total = @report()
+  var moves = List<Move>()
+  for resident in @residents {
+    here = @own_site(resident, total)
+    for peer, heard in @heard {
+      if @now - heard.at > memory_span { continue }
+      if @weigh(resident, here, peer, heard.report) is some(move) { moves.push(move) }
+    }
+  }
+
+  moves.max_by(move => move.gain())
+}
+
+fn Host.make_offer(edit self, move: Move) {
+  resident = @residents[@find_resident(move.job) else panic("a move is for a job that's here")]
+  offer = Offer {
+    prospect: resident.prospect(resident.habits.forecast(move.to)),
+    home: resident.process.home,
+    origin: @own_site(resident, @report()),
+  }
+
+  until = @now + @wiring.between(@id, move.to).timeout(0)
+  @offer = OpenOffer { job: move.job, to: move.to, until }
+  @send(move.to, :offer(offer))
+}
+
+// A host that declines says nothing. Its next report shows why.
+fn Host.consider(edit self, offer: Offer) {
+  job = offer.prospect.job
+  if @find_resident(job) is not none { return }
+  here = @site(@id, @report(), job, offer.home)
+  link = @wiring.between(offer.origin.host, @id)
+  if placement.weigh(offer.prospect, offer.origin, here, link) is none { return }
+  @reserve(job, offer.prospect.memory)
+  @send(offer.origin.host, :accept(job, @report()))
+}
+
+// The job may have grown since the offer, or its host may have emptied, so this weighs it again.
+fn Host.take_acceptance(edit self, peer: HostId, job: JobId, report: Report) {
+  if not (@offer is some(open) and open.job == job and open.to == peer) { return }
+  @offer = none
+  @heard[peer] = Heard { report, at: @now }
+  resident = @residents[@find_resident(job) else return]
+  if @weigh(resident, @own_site(resident, @report()), peer, report) is some(move) { @depart(move) }
+}
+
+fn Host.reserve(edit self, job: JobId, memory: Megabytes) {
+  @expected.retain(reservation => reservation.job != job)
+  @expected.push(Reservation { job, memory, until: @now + memory_span })
+}
+
+fn Host.weigh(self, resident: Resident, here: Site, peer: HostId, report: Report) -> Move? {
+  there = @site(peer, report, resident.process.job, resident.process.home)
+  prospect = resident.prospect(resident.habits.forecast(peer))
+  placement.weigh(prospect, here, there, @wiring.between(@id, peer))
+}
+
+fn Host.report(self) -> Report {
+  var running = Load {}
+  for resident in @residents { running = running.plus(resident.load()) }
+  Report { machine: @machine, running, expected: @expected }
+}
+
+// How a job would find the host that made this report.
+fn Host.site(self, host: HostId, report: Report, job: JobId, home: HostId) -> Site {
+  var others = report.running
+  for reservation in report.expected {
+    if reservation.job == job { continue }
+    others = others.plus(Load { busy: fully_busy, memory: reservation.memory })
+  }
+
+  Site { host, machine: report.machine, others, home_link: @wiring.between(host, home) }
+}
+
+fn Host.own_site(self, resident: Resident, own_report: Report) -> Site {
+  site = @site(@id, own_report, resident.process.job, resident.process.home)
+  Site { ..site, others: site.others.minus(resident.load()) }
+}
+
+fn Resident.load(self) -> Load { Load { busy: @habits.busy, memory: @process.memory } }
+
+fn Resident.prospect(self, forecast: Activity) -> Prospect {
+  Prospect { job: @process.job, memory: @process.memory, forecast }
+}
