@@ -30,8 +30,7 @@ fn Host.review(edit self) {
   @expected.retain(reservation => reservation.until > @now)
   @update_habits()
 
-  report = @report()
-  for peer in copy @peers { @send(peer, :report(report)) }
+  @broadcast(:report(@report()))
   for leaving in @leaving {
     message = Message.coming(leaving.image.trip(), leaving.image.process.memory)
     @outbox.push(Packet { from: @id, to: leaving.image.move.to, message })

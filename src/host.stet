@@ -18,6 +18,7 @@ const max_backoff = 1000
 pub type Message =
   | call(Call)
   | answer(job: JobId, number: Size, Answer)
+  | stopped(List<JobId>)
   | report(Report)
   | offer(Offer)
   | accept(JobId, Report)
@@ -25,7 +26,7 @@ pub type Message =
   | image(Image)
   | arrived(Trip)
 
-pub type Event = start(Process) | message(from: HostId, Message) | alarm
+pub type Event = start(Process) | stop(JobId) | message(from: HostId, Message) | alarm
 
 // A process that's running here, and what this host keeps about it.
 type Resident { process: Process, moves: Size = 0, sent: Sent? = none, habits: Habits = Habits() }
@@ -71,11 +72,16 @@ pub fn Host.handle(edit self, now: Millis, take event: Event) -> List<Packet<Mes
       @home.add_deputy(process.job)
       @residents.push(Resident { process })
     }
+    :stop(job) => @stop(job)
     :message(from, message) => @receive(from, message)
     :alarm => {}
   }
 
-  if @next_review is some(due) and due <= now { @review() }
+  if @next_review is some(due) and due <= now {
+    @announce_stops()
+    @review()
+  }
+
   @send_calls()
   @send_images()
   replace(edit @outbox, [])
@@ -111,10 +117,15 @@ fn Host.send(edit self, to: HostId, take message: Message) {
   @outbox.push(Packet { from: @id, to, message })
 }
 
+fn Host.broadcast(edit self, message: Message) {
+  for to in @peers { @outbox.push(Packet { from: @id, to, message }) }
+}
+
 fn Host.receive(edit self, from: HostId, take message: Message) {
   match take message {
     :call(call) => @serve(call, from)
     :answer(job, number, answer) => @take_answer(job, number, answer)
+    :stopped(jobs) => @discard(jobs)
     :report(report) => @heard[from] = Heard { report, at: @now }
     :offer(offer) => @consider(offer)
     :accept(job, report) => @take_acceptance(from, job, report)
@@ -170,6 +181,12 @@ fn Host.take_answer(edit self, job: JobId, number: Size, answer: Answer) {
   if resident.process.state is :exited { _ = @residents.remove(index) }
 }
 
+fn Host.discard(edit self, jobs: [JobId]) {
+  @residents.retain(resident => not jobs.has(resident.process.job))
+  @leaving.retain(leaving => not jobs.has(leaving.image.process.job))
+  @expected.retain(reservation => not jobs.has(reservation.job))
+}
+
 // Acting for jobs whose home this is
 
 fn Host.serve(edit self, call: Call, caller: HostId) {
@@ -197,4 +214,24 @@ fn Host.wake_reader(edit self, pipe: Text) {
   index = @parked.find_where(parked => parked.call.request == :receive(pipe)) else return
   parked = @parked.remove(index)
   @serve(parked.call, parked.caller)
+}
+
+// The deputy shuts the job out at once. The process may run on for a while, but to no effect.
+fn Host.stop(edit self, job: JobId) {
+  claim if (old @home).is_running(job) { @home.is_stopped(job) }
+
+  // A job that has finished may still be waiting to hear so.
+  if not @home.is_running(job) { return }
+  @home.stop(job, @now)
+  @parked.retain(parked => parked.call.job != job)
+  @announce_stops()
+}
+
+// Home can't know where a process is, and it may even be on its way back. So it tells every host,
+// and does so again at each review.
+fn Host.announce_stops(edit self) {
+  jobs = @home.deputies.keys().filter(job => @home.is_stopped(job))
+  if jobs.is_empty() { return }
+  @discard(jobs)
+  @broadcast(:stopped(jobs))
 }

@@ -10,10 +10,12 @@ import ./words { Mistake, Words }
 
 pub data Workstation { name: Text, machine: Machine, files: Files = Map() }
 pub data Job { name: Text, home: HostId, start: Delay, memory: Megabytes, script: List<Step> }
+pub data Stop { job: JobId, at: Delay }
 
 pub type Scenario {
   pub readonly hosts: List<Workstation> = [],
   pub readonly jobs: List<Job> = [],
+  pub readonly stops: List<Stop> = [],
   pub readonly wiring: Wiring = Wiring {},
   pub readonly outages: List<Outage> = [],
 }
@@ -33,6 +35,7 @@ pub fn parse(text: Str) -> Scenario {
       "outage" => scenario.read_outage(edit words)
       "file" => scenario.read_file(edit words)
       "job" => scenario.read_job(edit words, edit lines)
+      "stop" => scenario.read_stop(edit words)
       other => fail words.mistake("`{other}` isn't a statement")
     }
 
@@ -117,6 +120,16 @@ fn Scenario.read_job(edit self, edit words: Words, edit lines: Deque<Words>) {
 
   script = scripts.read_script(edit lines, words.line_number, memory)
   @jobs.push(Job { name, home, start, memory, script })
+}
+
+fn Scenario.read_stop(edit self, edit words: Words) {
+  name = words.word("a job's name")
+  index = @jobs.find_where(job => job.name == name)
+    else fail words.mistake("there's no job `{name}` above this line")
+  words.keyword("at")
+  at = words.time()
+  if at < @jobs[index].start { fail words.mistake("`{name}` hasn't started by then") }
+  @stops.push(Stop { job: JobId(index), at })
 }
 
 fn Scenario.read_host_name(self, edit words: Words) -> HostId {

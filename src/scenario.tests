@@ -12,6 +12,7 @@ const sample = """
       compute 1ms
     end
   end
+  stop j at 2s
   """
 
 test "each kind of statement" {
@@ -27,6 +28,7 @@ test "each kind of statement" {
 
   script: List<Step> = [:repeat(2), :compute(1_000_000), :end]
   expect scenario.jobs == [Job { name: "j", home: b, start: 2000, memory: 30, script }]
+  expect scenario.stops == [Stop { job: JobId(0), at: 2000 }]
 }
 
 fn mistake_in(text: Str) -> Text {
@@ -49,6 +51,8 @@ expect mistake_in("job j home c\nend") == "3: there's no host `c` above this lin
 expect mistake_in("job j\nend") == "3: expected `home`"
 expect mistake_in("job j home a") == "3: this has no `end`"
 expect mistake_in("job j home a\nend\njob j home b\nend") == "5: there's already a job `j`"
+expect mistake_in("stop j at 1s") == "3: there's no job `j` above this line"
+expect mistake_in("job j home a start 2s\nend\nstop j at 1s") == "5: `j` hasn't started by then"
 
 test "a damaged scenario is read or refused, with no panic" (position: u16, new_byte: u8?) {
   var bytes = copy sample.bytes

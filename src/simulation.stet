@@ -1,4 +1,5 @@
-// Drives the hosts: it keeps the clock, starts the jobs and carries packets over the network.
+// Drives the hosts: it keeps the clock, starts and stops jobs, and carries packets over the
+// network.
 import ./home { Deputy }
 import ./host { Event, Host, Message }
 import ./network { Network }
@@ -33,6 +34,11 @@ pub fn Simulation.new(scenario: Scenario, policy: Policy, seed: Int) -> Simulati
     actions.push(Action { at: job.start, host: job.home, event: :start(process) })
   }
 
+  for stop in scenario.stops {
+    actions.push(Action { at: stop.at, host: scenario.job(stop.job).home, event: :stop(stop.job) })
+  }
+
+  // The sort is stable, so a job that's stopped as it starts does start first.
   actions.sort_by(action => action.at)
   Simulation {
     alarms: hosts.map(host => host.next_alarm()),

@@ -108,3 +108,34 @@ test "a machine that's cut off is passed over for one that can be reached" {
   club = far_and_fast + "host c speed 200%\noutage a b from 1s to 1h\n"
   expect run_text(club + "job j home a start 1s\ncompute 4s\nend").route(first)[0] == 2
 }
+
+fn Simulation.run_until(edit self, time: Millis) {
+  while @now < time { @step() }
+}
+
+test "a job that can't hear its stop runs on, writes nothing, and ends when the link is back" {
+  club = far_and_fast + "outage a b from 5s to 8s\n"
+  job = "job j home a\nrepeat 999\ncompute 1s\nappend f $round\nend\nend\nstop j at 6s"
+  var simulation = Simulation(scenario.parse(club + job), :share_jobs, 1)
+  simulation.run_until(6000)
+  written = simulation.hosts[0].home.files["f"]
+  expect simulation.deputy(first).status == :stopped(6000)
+  simulation.run_until(7500)
+  expect simulation.hosts[1].running_jobs() == [first]
+  simulation.run_until(9000)
+  expect simulation.hosts[1].running_jobs() == []
+  expect simulation.hosts[0].home.files["f"] == written
+}
+
+test "a stopped reader takes nothing from its pipe" {
+  readers = "job j home a\nreceive p\nend\njob k home a\nreceive p\nprint $line\nend\n"
+  simulation = run_text("host a\n{readers}job w home a start 2s\nsend p hi\nend\nstop j at 1s")
+  expect simulation.deputy(second).output == ["hi"]
+}
+
+test "a stop frees the processor, and a second one or a late one changes nothing" {
+  stops = "stop j0 at 0s\nstop j0 at 1s\nstop j1 at 1m"
+  simulation = run_text("host a\n" + computing_jobs(["a", "a"]) + stops)
+  expect simulation.deputy(first).status == :stopped(0)
+  expect simulation.deputy(second).status == :finished(20_001)
+}
