@@ -28,7 +28,9 @@ fn main() -> u8 {
     return report_error(1, "line {mistake.line_number}: {mistake.message}")
   }
 
-  output = report.write(club, simulation.run(club, :share_jobs, options.seed))
+  run = simulation.run(club, :share_jobs, options.seed)
+  baseline = simulation.run(club, :stay_home, options.seed)
+  output = report.write(club, run, baseline)
   io.with_stdout(add => add(output)) catch e {
     return report_error(3, "the report is incomplete: {e}")
   }

@@ -1,5 +1,5 @@
 // These tests run the real main on a simulated machine.
-import server/scenarios { CommandResult, run_command, start_command }
+import server/scenarios { CommandResult, run_command, start_command, write_file }
 
 const lone_job = """
   host a
@@ -25,10 +25,64 @@ test "the report, from a file or from standard input" with scenarios {
     file log on a
       | one
 
+    job    moves    took  with no moves  result
+    j          0  1.005s         1.005s  even
+    total                                even
+
+    network: 0 messages sent, 0 duplicated, 0 lost
+
     """
   with_tool(() => {
     expect run_command("lone") == CommandResult { stdout }
     expect run_command("", input: lone_job) == CommandResult { stdout }
+  })
+}
+
+const round_trip: [u8] = embed "../examples/round-trip.club"
+
+test "the report shows a job's travels and the time that it gained" with scenarios {
+  stdout = """
+    job primes
+         0.000s  started at home on abacus
+         1.532s  left for bolt, to save about 0.834s at a cost of 0.441s
+         1.951s  arrived on bolt
+        12.285s  left for abacus, to save about 0.546s at a cost of 0.441s
+        12.702s  back home on abacus
+        15.673s  finished
+      output
+      | all pages written
+
+    file progress.txt on abacus
+      | page 1500
+
+    job     moves     took  with no moves  result
+    primes      2  15.673s        63.003s  gained 47.330s
+    total                                  gained 47.330s
+
+    network: 103 messages sent, 0 duplicated, 2 lost
+
+    """
+  with_tool(() => {
+    write_file("trip", round_trip)
+    expect run_command("trip") == CommandResult { stdout }
+    expect run_command("trip --seed 2").stdout != stdout
+  })
+}
+
+test "a job that ends just after it moves has lost time" with scenarios {
+  // The move starts at 2.006s and takes 1.003s. The last 94ms of work then take 24ms.
+  input = "host a\nhost b speed 400%\njob j home a memory 100MB\ncompute 2100ms\nend"
+  with_tool(() => {
+    expect run_command("", input: input).stdout.contains("1  3.036s         2.101s  lost 0.935s")
+  })
+}
+
+test "a job that's stopped on its way never arrives, and has no result" with scenarios {
+  input = "host a\nhost b speed 400%\njob j home a memory 100MB\ncompute 1m\nend\nstop j at 3s"
+  with_tool(() => {
+    stdout = run_command("", input: input).stdout
+    expect stdout.contains("cost of 1.003s\n     3.000s  stop acknowledged at home\n\n")
+    expect stdout.contains("1  stopped        stopped  -")
   })
 }
 

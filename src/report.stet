@@ -1,10 +1,15 @@
 // Says what happened in a run.
 import printf
+import unicode
+import ./home { Status }
 import ./scenario { Scenario }
-import ./simulation { Simulation }
+import ./simulation { Leg, Simulation }
 import ./units { JobId, Millis }
 
-pub fn write(scenario: Scenario, run: Simulation) -> Text {
+type Entry { at: Millis, text: Text }
+
+// `baseline` is a run of the same scenario in which every job stayed at home.
+pub fn write(scenario: Scenario, run: Simulation, baseline: Simulation) -> Text {
   var sections = List<Text>()
   for index in 0..scenario.jobs.size { sections.push(job_section(scenario, run, JobId(index))) }
 
@@ -14,6 +19,8 @@ pub fn write(scenario: Scenario, run: Simulation) -> Text {
     }
   }
 
+  sections.push(summary(scenario, run, baseline))
+  sections.push(traffic(run))
   sections.join("\n").lines().map(line => printable(line) + "\n").join("")
 }
 
@@ -22,23 +29,85 @@ fn printable(line: Str) -> Text { printf.replace_control_chars(line.replace("\t"
 
 fn job_section(scenario: Scenario, run: Simulation, id: JobId) -> Text {
   job = scenario.job(id)
-  deputy = run.deputy(id)
+  start = Entry { at: job.start, text: "started at home on {scenario.host(job.home).name}" }
+  legs = run.travels(id).flat_map(leg => leg_entries(scenario, leg))
+
+  // A process can still be traveling after its deputy has finished or been stopped.
+  entries = ([start] + legs + [ending(scenario, run, id)]).sorted_by(entry => entry.at)
+
   var section = "job {job.name}\n"
-  section += event(job.start, "started at home on {scenario.host(job.home).name}")
-  section += match deputy.status {
-    :finished(at) => event(at, "finished")
-    :stopped(at) => event(at, "stopped")
-    :running => {
-      pipe = run.hosts[Int(job.home)].awaited_pipe(id) else panic("the run is over")
-      event(run.now, "still waiting for pipe {pipe}, which no job is left to write")
-    }
+  for entry in entries {
+    section += "{seconds(entry.at).pad_start(11)}  {entry.text}\n"
   }
 
-  if not deputy.output.is_empty() { section += "  output\n" + quoted(deputy.output) }
+  output = run.deputy(id).output
+  if not output.is_empty() { section += "  output\n" + quoted(output) }
   section
 }
 
-fn event(at: Millis, what: Str) -> Text { "{seconds(at).pad_start(11)}  {what}\n" }
+fn leg_entries(scenario: Scenario, leg: Leg) -> List<Entry> {
+  to = scenario.host(leg.move.to).name
+  estimate = "to save about {seconds(leg.move.saving)} at a cost of {seconds(leg.move.cost)}"
+  departure = Entry { at: leg.left, text: "left for {to}, {estimate}" }
+  at = leg.arrived else return [departure]
+  text = if leg.move.to == scenario.job(leg.move.job).home { "back home" } else { "arrived" }
+  [departure, Entry { at, text: "{text} on {to}" }]
+}
+
+fn ending(scenario: Scenario, run: Simulation, id: JobId) -> Entry {
+  match run.deputy(id).status {
+    :finished(at) => Entry { at, text: "finished" }
+    :stopped(at) => Entry { at, text: "stop acknowledged at home" }
+    :running => {
+      pipe = run.hosts[Int(scenario.job(id).home)].awaited_pipe(id) else panic("the run is over")
+      Entry { at: run.now, text: "still waiting for pipe {pipe}, which no job is left to write" }
+    }
+  }
+}
+
+// Only a job that finished in both runs has gained or lost a time that can be stated.
+fn summary(scenario: Scenario, run: Simulation, baseline: Simulation) -> Text {
+  var rows: List<List<Text>> = [["job", "moves", "took", "with no moves", "result"]]
+  var total = 0
+  for index, job in scenario.jobs {
+    id = JobId(index)
+    (status, at_home) = (run.deputy(id).status, baseline.deputy(id).status)
+    var result = "-"
+    if status is :finished(end) and at_home is :finished(home_end) {
+      total += home_end - end
+      result = gain(home_end - end)
+    }
+
+    moves = "{run.travels(id).size}"
+    rows.push([job.name, moves, took(job.start, status), took(job.start, at_home), result])
+  }
+
+  rows.push(["total", "", "", "", gain(total)])
+  unicode.format_table(rows, [:left, :right, :right, :right, :left])
+}
+
+fn took(start: Millis, status: Status) -> Text {
+  match status {
+    :finished(end) => seconds(end - start)
+    :stopped(_) => "stopped"
+    :running => "stuck"
+  }
+}
+
+fn gain(time: Millis) -> Text {
+  if time > 0 {
+    "gained {seconds(time)}"
+  } else if time < 0 {
+    "lost {seconds(-time)}"
+  } else {
+    "even"
+  }
+}
+
+fn traffic(run: Simulation) -> Text {
+  counts = run.network.traffic
+  "network: {counts.sent} messages sent, {counts.duplicated} duplicated, {counts.lost} lost\n"
+}
 
 fn quoted(lines: [Text]) -> Text { lines.map(line => "  | {line}".trim_end() + "\n").join("") }
 

@@ -3,6 +3,7 @@
 import ./home { Deputy }
 import ./host { Event, Host, Message }
 import ./network { Network }
+import ./placement { Move }
 import ./process { Process }
 import ./scenario { Scenario }
 import ./units { HostId, JobId, Millis }
@@ -11,6 +12,9 @@ pub type Policy = share_jobs | stay_home
 
 // Something that a user does at a host.
 type Action { at: Millis, host: HostId, event: Event }
+
+// One move of a job. It may not have arrived if the job was stopped, or the run ended first.
+pub data Leg { move: Move, left: Millis, arrived: Millis? }
 
 pub type Simulation {
   pub readonly now: Millis = 0,
@@ -92,4 +96,12 @@ pub fn Simulation.deputy(self, job: JobId) -> read Deputy {
   }
 
   panic("a job has a deputy once it has started")
+}
+
+pub fn Simulation.travels(self, job: JobId) -> List<Leg> {
+  departures = @hosts.flat_map(host => host.departures.filter(each => each.trip.job == job))
+  departures.sorted_by(each => each.trip.number).map(each => {
+    arrived = @hosts[Int(each.move.to)].arrivals.get(each.trip)
+    Leg { move: each.move, left: each.at, arrived }
+  })
 }

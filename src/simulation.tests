@@ -47,10 +47,7 @@ test "the run ends if a job waits for a pipe that nobody at its home will write"
 expect run_text("").now == 0
 
 // The hosts that a job was sent to, in order.
-fn Simulation.route(self, job: JobId) -> List<Int> {
-  departures = @hosts.flat_map(host => host.departures).filter(each => each.trip.job == job)
-  departures.sorted_by(each => each.trip.number).map(each => Int(each.move.to))
-}
+fn Simulation.route(self, job: JobId) -> List<Int> { @travels(job).map(leg => Int(leg.move.to)) }
 
 fn computing_jobs(homes: [Str]) -> Text {
   var text = ""
