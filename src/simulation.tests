@@ -1,3 +1,4 @@
+import random
 import ./scenario
 
 const first = JobId(0)
@@ -135,4 +136,156 @@ test "a stop frees the processor, and a second one or a late one changes nothing
   simulation = run_text("host a\n" + computing_jobs(["a", "a"]) + stops)
   expect simulation.deputy(first).status == :stopped(0)
   expect simulation.deputy(second).status == :finished(20_001)
+}
+
+// Whole runs on random clubs with bad networks, checked against the rules in NOTES.md.
+
+// A job's script, and what it has to produce, as worked out here without any of the program's code.
+data Plan { script: Text = "", log: List<Text> = [], output: List<Text> = [] }
+
+// Each job appends to its own log, reads that back, and mails lines to itself through a pipe.
+fn random_plan(edit rng: random.Rng, name: Str) -> Plan {
+  var plan = Plan {}, lines_read = 0
+  for phase in 0..rng.between(2, 6) {
+    plan.script += "grow {rng.between(1, 4)}MB\ncompute {rng.between(1, 3000)}ms\n"
+    rounds = rng.between(1, 40)
+    plan.script += "repeat {rounds}\nappend {name}.log {phase}.$round\n"
+    plan.script += "compute {rng.between(1, 30)}ms\nsend {name} {phase}.$round\nend\n"
+    for round in 1..=rounds { plan.log.push("{phase}.{round}") }
+
+    plan.script += "repeat {rounds}\nread {name}.log\nprint $line\n"
+    plan.script += "receive {name}\nprint $line\nend\n"
+    for line in plan.log[lines_read..] { plan.output += [line, line] }
+    lines_read = plan.log.size
+  }
+
+  plan
+}
+
+// Returns the scenario's text and each job's plan. Some jobs are stopped.
+fn random_club(seed: Int) -> (Text, List<Plan>) {
+  var rng = random.new(seed), text = "", plans = List<Plan>()
+  host_count = rng.between(2, 4)
+  for host in 0..host_count {
+    text += "host h{host} speed {rng.between(10, 400)}% memory {rng.between(10, 100)}MB\n"
+  }
+
+  // The longest jitter lets a copy of a message turn up after the job has moved several times.
+  jitter = rng.choice([0, 5, 50, 1500]) else 0
+  text += "network latency {rng.below(20)}ms jitter {jitter}ms loss {rng.below(50)}%"
+  text += " duplicates {rng.below(80)}%\n"
+  for _ in 0..rng.below(4) {
+    (host, from) = (rng.between(1, host_count - 1), rng.below(20_000))
+    text += "outage h{rng.below(host)} h{host} from {from}ms to {from + rng.between(1, 5000)}ms\n"
+  }
+
+  for job in 0..rng.between(1, 5) {
+    plan = random_plan(edit rng, "j{job}")
+    text += "job j{job} home h{rng.below(2)} start {rng.below(2000)}ms\n{plan.script}end\n"
+    if rng.below(3) == 0 { text += "stop j{job} at {rng.between(2000, 15_000)}ms\n" }
+    plans.push(plan)
+  }
+
+  (text, plans)
+}
+
+fn Simulation.log_of(self, club: Scenario, job: JobId) -> List<Text> {
+  @hosts[Int(club.job(job).home)].home.files.get("{club.job(job).name}.log") else []
+}
+
+// A job that hasn't ended is running on one host, or is on its way to one.
+fn Simulation.expect_one_copy(self, club: Scenario, job: JobId) {
+  running = @hosts.sum(host => host.running_jobs().count(each => each == job))
+  traveling = @travels(job).count(leg => leg.arrived is none)
+  expect running + traveling <= 1
+  if @hosts[Int(club.job(job).home)].home.is_running(job) { expect running + traveling == 1 }
+}
+
+fn Simulation.expect_sound_travels(self, club: Scenario, job: JobId) {
+  var place = club.job(job).home
+  for leg in @travels(job) {
+    expect leg.move.from == place and leg.move.to != place and leg.move.saving > leg.move.cost
+    place = leg.move.to
+  }
+}
+
+fn checked_run(seed: Int) -> Simulation {
+  (text, plans) = random_club(seed)
+  club = scenario.parse(text)
+  var simulation = Simulation(club, :share_jobs, seed), logs_at_stop = Map<JobId, List<Text>>()
+  jobs = List.filled_by(plans.size, index => JobId(index))
+  while not simulation.is_over() {
+    for stop in club.stops {
+      // The last time that this is kept is just before the stop.
+      if simulation.now < stop.at { logs_at_stop[stop.job] = simulation.log_of(club, stop.job) }
+    }
+
+    simulation.step()
+    for job in jobs { simulation.expect_one_copy(club, job) }
+  }
+
+  // Give stray copies of messages and stopped processes time to do harm.
+  simulation.run_until(simulation.now + 5000)
+  for job in jobs {
+    (plan, deputy, log) = (plans[Int(job)], simulation.deputy(job), simulation.log_of(club, job))
+    simulation.expect_sound_travels(club, job)
+    if deputy.status is :stopped(_) {
+      expect log == logs_at_stop[job] and log == plan.log[..log.size]
+      expect deputy.output == plan.output[..deputy.output.size]
+    } else {
+      expect deputy.status is :finished(_) and log == plan.log and deputy.output == plan.output
+    }
+  }
+
+  simulation
+}
+
+test "the rules hold in any club" (seed: u32) {
+  set_time_limit(120s)
+  _ = checked_run(seed)
+}
+
+test "the random clubs do move jobs, bring them back and stop them away from home" {
+  set_time_limit(120s)
+  var moves = 0, returns = 0, stopped_away = 0
+  for seed in 0..30 {
+    simulation = checked_run(seed)
+    for host in simulation.hosts {
+      for job, deputy in host.home.deputies {
+        route = simulation.route(job)
+        moves += route.size
+        returns += route.count(to => to == Int(host.id))
+        is_away = route.last() is some(to) and to != Int(host.id)
+        if deputy.status is :stopped(_) and is_away { stopped_away += 1 }
+      }
+    }
+  }
+
+  expect moves >= 100 and returns >= 30 and stopped_away >= 3
+}
+
+test "a pipe between traveling jobs keeps its order" (seed: u32) {
+  set_time_limit(120s)
+  club = scenario.parse("""
+    host a speed 20%
+    host b
+    host c speed 150%
+    network latency 5ms jitter 40ms loss 30% duplicates 30%
+    job producer home a
+      repeat 20
+        compute 500ms
+        send p $round
+      end
+    end
+    job consumer home a
+      repeat 20
+        receive p
+        compute 300ms
+        append out $line
+      end
+    end
+    """)
+  simulation = run(club, :share_jobs, seed)
+  expect simulation.route(first) != [] and simulation.route(second) != []
+  expect simulation.hosts[0].home.files["out"] == List.filled_by(20, index => "{index + 1}")
 }
