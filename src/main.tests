@@ -93,6 +93,17 @@ test "a job that waits for ever is reported" with scenarios {
   })
 }
 
+test "a job that would take centuries is reported as unfinished" with scenarios {
+  host = each("host a speed 10000%", "host a speed 1% memory 1MB")
+  memory = each("1MB", "1000GB")
+  input = "{host}\njob j home a memory {memory}\nrepeat 1000\ncompute 8760h\nend\nend"
+  with_tool(() => {
+    stdout = run_command("", input: input).stdout
+    expect stdout.contains("63072000.000s  unfinished after two years")
+    expect stdout.contains("0  unfinished     unfinished  -")
+  })
+}
+
 test "a job's output can't control the terminal" with scenarios {
   with_tool(() => {
     result = run_command("", input: "host a\njob j home a\nprint x\u{1b}[2J\nend")

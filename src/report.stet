@@ -1,7 +1,6 @@
 // Says what happened in a run.
 import printf
 import unicode
-import ./home { Status }
 import ./scenario { Scenario }
 import ./simulation { Leg, Simulation }
 import ./units { JobId, Millis }
@@ -58,6 +57,7 @@ fn ending(scenario: Scenario, run: Simulation, id: JobId) -> Entry {
   match run.deputy(id).status {
     :finished(at) => Entry { at, text: "finished" }
     :stopped(at) => Entry { at, text: "stop acknowledged at home" }
+    :running if run.is_out_of_time() => Entry { at: run.now, text: "unfinished after two years" }
     :running => {
       pipe = run.hosts[Int(scenario.job(id).home)].awaited_pipe(id) else panic("the run is over")
       Entry { at: run.now, text: "still waiting for pipe {pipe}, which no job is left to write" }
@@ -71,26 +71,26 @@ fn summary(scenario: Scenario, run: Simulation, baseline: Simulation) -> Text {
   var total = 0
   for index, job in scenario.jobs {
     id = JobId(index)
-    (status, at_home) = (run.deputy(id).status, baseline.deputy(id).status)
     var result = "-"
-    if status is :finished(end) and at_home is :finished(home_end) {
+    if run.deputy(id).status is :finished(end)
+        and baseline.deputy(id).status is :finished(home_end) {
       total += home_end - end
       result = gain(home_end - end)
     }
 
     moves = "{run.travels(id).size}"
-    rows.push([job.name, moves, took(job.start, status), took(job.start, at_home), result])
+    rows.push([job.name, moves, took(run, id, job.start), took(baseline, id, job.start), result])
   }
 
   rows.push(["total", "", "", "", gain(total)])
   unicode.format_table(rows, [:left, :right, :right, :right, :left])
 }
 
-fn took(start: Millis, status: Status) -> Text {
-  match status {
+fn took(run: Simulation, job: JobId, start: Millis) -> Text {
+  match run.deputy(job).status {
     :finished(end) => seconds(end - start)
     :stopped(_) => "stopped"
-    :running => "stuck"
+    :running => if run.is_out_of_time() { "unfinished" } else { "stuck" }
   }
 }
 

@@ -6,7 +6,10 @@ import ./network { Network }
 import ./placement { Move }
 import ./process { Process }
 import ./scenario { Scenario }
-import ./units { HostId, JobId, Millis }
+import ./units { HostId, JobId, Millis, max_delay }
+
+// The clock stops after two years. In three, the fastest machine's work would no longer fit an Int.
+const end_of_time = 2 * max_delay
 
 pub type Policy = share_jobs | stay_home
 
@@ -52,7 +55,8 @@ pub fn Simulation.new(scenario: Scenario, policy: Policy, seed: Int) -> Simulati
   }
 }
 
-// Runs until each job has ended, or is waiting for a pipe that no job is left to write.
+// Runs until each job has ended, or is waiting for a pipe that no job is left to write, or time
+// has run out.
 pub fn run(scenario: Scenario, policy: Policy, seed: Int) -> Simulation {
   var simulation = Simulation(scenario, policy, seed)
   while not simulation.is_over() { simulation.step() }
@@ -60,13 +64,16 @@ pub fn run(scenario: Scenario, policy: Policy, seed: Int) -> Simulation {
 }
 
 pub fn Simulation.is_over(self) -> Bool {
-  @actions.is_empty() and @hosts.all(host => host.has_nothing_to_expect())
+  @is_out_of_time() or (@actions.is_empty() and @hosts.all(host => host.has_nothing_to_expect()))
 }
+
+pub fn Simulation.is_out_of_time(self) -> Bool { @now == end_of_time }
 
 // Moves the clock on to the next moment at which something happens, and does all that's due.
 pub fn Simulation.step(edit self) {
-  @now = earliest([earliest(@alarms), @actions.first()?.at, @network.next_arrival()])
+  next = earliest([earliest(@alarms), @actions.first()?.at, @network.next_arrival()])
     else panic("a job that isn't over has an alarm or a packet to come")
+  @now = min(next, end_of_time)
 
   while @actions.first() is some(action) and action.at == @now {
     @handle(action.host, action.event)
