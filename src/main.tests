@@ -69,6 +69,19 @@ test "the report shows a job's travels and the time that it gained" with scenari
   })
 }
 
+const evening: [u8] = embed "../examples/evening.club"
+
+test "the evening's results don't depend on what the network loses" with scenarios {
+  seed = each(1..=5)
+  with_tool(() => {
+    write_file("evening", evening)
+    stdout = run_command("evening --seed {seed}").stdout
+    expect stdout.contains("| frame 1: harbor\n  | frame 2: forest\n  | frame 3: attic\n\n")
+    expect stdout.contains("output\n  | 3000 counted\n\n")
+    expect stdout.contains("22.000s  stop acknowledged at home")
+  })
+}
+
 test "a job that ends just after it moves has lost time" with scenarios {
   // The move starts at 2.006s and takes 1.003s. The last 94ms of work then take 24ms.
   input = "host a\nhost b speed 400%\njob j home a memory 100MB\ncompute 2100ms\nend"
