@@ -211,6 +211,7 @@ fn Host.park(edit self, call: Call, caller: HostId) {
 
 // The job that has waited longest gets the message.
 fn Host.wake_reader(edit self, pipe: Text) {
+  if @home.pipes[pipe].is_empty() { return }  // The send was a repeat.
   index = @parked.find_where(parked => parked.call.request == :receive(pipe)) else return
   parked = @parked.remove(index)
   @serve(parked.call, parked.caller)

@@ -126,3 +126,15 @@ test "a job that grows after its offer is weighed again, and stays" {
   _ = host.hear(there, :accept(ann, report))
   expect host.running_jobs() == if growth == 1 { List<JobId>() } else { [ann] }
 }
+
+test "a repeated send doesn't cost a reader its place in the line" {
+  var host = idle_host()
+  for job in [ann, bob, cy] { host.home.add_deputy(job) }
+  _ = host.hear(there, call(ann, 0, :send("p", "one")))
+  _ = host.hear(there, call(bob, 0, :receive("p")))
+  _ = host.hear(there, call(bob, 1, :receive("p")))
+  _ = host.hear(there, call(cy, 0, :receive("p")))
+  _ = host.hear(there, call(ann, 0, :send("p", "one")))
+  expect host.hear(there, call(ann, 1, :send("p", "two")))[1]
+    == (there, :answer(bob, 1, :line("two")))
+}
