@@ -141,3 +141,224 @@ test "a reader that goes away ends the tool with 141" with scenarios {
     expect process.wait_for_exit(1m) == 141
   })
 }
+
+// Pipes whose readers have moved.
+
+fn reader_club(network: Str, work: Str, rounds: Int) -> Text {
+  """
+    host a speed 50%
+    host b speed 300%
+    network latency 5ms {network}
+    job reader home a
+      compute {work}
+      repeat {rounds}
+        write log $round
+      end
+      receive p
+      print got $line
+    end
+
+    """
+}
+
+const late_writer = "job writer home a start 20s\nsend p hello\nend\n"
+
+test "a reader that has come home gets its line as soon as one that never left" with scenarios {
+  input = reader_club("jitter 50ms", "2s", 2) + late_writer
+  stdout = """
+    job reader
+         0.000s  started at home on a
+         1.093s  left for b, to save about 0.417s at a cost of 0.041s
+         1.113s  arrived on b
+         2.326s  left for a, to save about 0.060s at a cost of 0.041s
+         2.350s  back home on a
+        20.005s  finished
+      output
+      | got hello
+
+    job writer
+        20.000s  started at home on a
+        20.003s  finished
+
+    file log on a
+      | 2
+
+    job     moves     took  with no moves  result
+    reader      2  20.005s        20.005s  even
+    writer      0   0.003s         0.003s  even
+    total                                  even
+
+    network: 96 messages sent, 0 duplicated, 0 lost
+
+    """
+  with_tool(() => {
+    expect run_command("", input: input) == CommandResult { stdout }
+  })
+}
+
+test "a reader that has come home gets its line once, on a bad network" with scenarios {
+  input = reader_club("jitter 200ms loss 5% duplicates 20%", "5s", 4) + late_writer
+  stdout = """
+    job reader
+         0.000s  started at home on a
+         1.054s  left for b, to save about 0.417s at a cost of 0.138s
+         1.088s  arrived on b
+         3.833s  left for a, to save about 1.016s at a cost of 0.138s
+         3.888s  back home on a
+        20.005s  finished
+      output
+      | got hello
+
+    job writer
+        20.000s  started at home on a
+        20.003s  finished
+
+    file log on a
+      | 4
+
+    job     moves     took  with no moves  result
+    reader      2  20.005s        20.005s  even
+    writer      0   0.003s         0.003s  even
+    total                                  even
+
+    network: 102 messages sent, 16 duplicated, 8 lost
+
+    """
+  with_tool(() => {
+    expect run_command("--seed 17", input: input) == CommandResult { stdout }
+  })
+}
+
+test "a reader that has come home keeps its place in the line" with scenarios {
+  input = reader_club("jitter 50ms", "2s", 2)
+    + "job second home a start 10s\nreceive p\nprint then $line\nend\n"
+    + "job writer home a start 20s\nsend p hello\nsend p again\nend"
+  stdout = """
+    job reader
+         0.000s  started at home on a
+         1.093s  left for b, to save about 0.417s at a cost of 0.041s
+         1.113s  arrived on b
+         2.326s  left for a, to save about 0.060s at a cost of 0.041s
+         2.350s  back home on a
+        20.005s  finished
+      output
+      | got hello
+
+    job second
+        10.000s  started at home on a
+        20.007s  finished
+      output
+      | then again
+
+    job writer
+        20.000s  started at home on a
+        20.005s  finished
+
+    file log on a
+      | 2
+
+    job     moves     took  with no moves  result
+    reader      2  20.005s        20.005s  even
+    second      0  10.007s        10.007s  even
+    writer      0   0.005s         0.005s  even
+    total                                  even
+
+    network: 96 messages sent, 0 duplicated, 0 lost
+
+    """
+  with_tool(() => {
+    expect run_command("", input: input) == CommandResult { stdout }
+  })
+}
+
+test "a reader that stays away gets its line there" with scenarios {
+  input = "host a speed 50%\nhost b speed 300%\nnetwork latency 5ms\n"
+    + "job reader home a\ncompute 2s\nreceive p\nprint got $line\nend\n"
+    + late_writer
+  stdout = """
+    job reader
+         0.000s  started at home on a
+         1.012s  left for b, to save about 0.417s at a cost of 0.016s
+         1.028s  arrived on b
+        20.025s  finished
+      output
+      | got hello
+
+    job writer
+        20.000s  started at home on a
+        20.003s  finished
+
+    job     moves     took  with no moves  result
+    reader      1  20.025s        20.005s  lost 0.020s
+    writer      0   0.003s         0.003s  even
+    total                                  lost 0.020s
+
+    network: 136 messages sent, 0 duplicated, 0 lost
+
+    """
+  with_tool(() => {
+    expect run_command("", input: input) == CommandResult { stdout }
+  })
+}
+
+test "a reader that has come home is stuck if nobody writes its pipe" with scenarios {
+  input = reader_club("jitter 50ms", "2s", 2) + "job writer home a start 20s\nsend q hello\nend"
+  stdout = """
+    job reader
+         0.000s  started at home on a
+         1.093s  left for b, to save about 0.417s at a cost of 0.041s
+         1.113s  arrived on b
+         2.326s  left for a, to save about 0.060s at a cost of 0.041s
+         2.350s  back home on a
+        20.003s  still waiting for pipe p, which no job is left to write
+
+    job writer
+        20.000s  started at home on a
+        20.003s  finished
+
+    file log on a
+      | 2
+
+    job     moves    took  with no moves  result
+    reader      2   stuck          stuck  -
+    writer      0  0.003s         0.003s  even
+    total                                 even
+
+    network: 96 messages sent, 0 duplicated, 0 lost
+
+    """
+  with_tool(() => {
+    expect run_command("", input: input) == CommandResult { stdout }
+  })
+}
+
+test "a stop ends a reader that has come home to wait" with scenarios {
+  input = reader_club("jitter 50ms", "2s", 2) + late_writer + "stop reader at 15s"
+  stdout = """
+    job reader
+         0.000s  started at home on a
+         1.093s  left for b, to save about 0.417s at a cost of 0.041s
+         1.113s  arrived on b
+         2.326s  left for a, to save about 0.060s at a cost of 0.041s
+         2.350s  back home on a
+        15.000s  stop acknowledged at home
+
+    job writer
+        20.000s  started at home on a
+        20.003s  finished
+
+    file log on a
+      | 2
+
+    job     moves     took  with no moves  result
+    reader      2  stopped        stopped  -
+    writer      0   0.003s         0.003s  even
+    total                                  even
+
+    network: 108 messages sent, 0 duplicated, 0 lost
+
+    """
+  with_tool(() => {
+    expect run_command("", input: input) == CommandResult { stdout }
+  })
+}
