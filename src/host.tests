@@ -1,3 +1,4 @@
+import random
 import ./home { Request }
 import ./links { Link }
 import ./process { Step }
@@ -44,12 +45,17 @@ test "a pipe's readers are answered in the order that they began to wait" {
   expect host.awaited_pipe(cy) is none and host.awaited_pipe(bob) == "p"
 }
 
-// Moves a job as though the other host were much faster, and returns the image that's sent.
-fn Host.push_out(edit self, job: JobId, to: HostId) -> Message {
+// Moves a job as though the other host were much faster.
+fn Host.force_move(edit self, job: JobId, to: HostId) {
   slow = Site { host: @id, machine: Machine { speed: 1 }, others: Load {}, home_link: Link {} }
   fast = Site { ..slow, host: to, machine: Machine {} }
   prospect = Prospect { job, memory: 10, forecast: Activity { work: 1000 * work_per_ms } }
   @depart(placement.weigh(prospect, slow, fast, Link {}) else panic("it's worth moving"))
+}
+
+// Moves a job, and returns the image that's sent.
+fn Host.push_out(edit self, job: JobId, to: HostId) -> Message {
+  @force_move(job, to)
   [packet] = @handle(@now, :alarm) else panic("only the image is sent")
   packet.message
 }
@@ -149,4 +155,111 @@ test "a reader that has come home is answered there, despite a late call from wh
   for caller in [here, there] { _ = home.hear(caller, call(ann, 0, :receive("p"))) }
   expect home.hear(here, call(bob, 0, :send("p", "hi")))
     == [(here, :answer(bob, 0, :done)), (here, :answer(ann, 0, :line("hi")))]
+}
+
+// Readers and a writer who share a pipe, in a club where jobs move at random, and any message can
+// be lost, or can arrive at any later time and any number of times.
+
+type Club {
+  hosts: List<Host>,
+  now: Millis = 0,
+  in_flight: List<Packet<Message>> = [],  // what was sent in this millisecond
+  history: List<Packet<Message>> = [],    // all that one host has ever sent to another
+
+  // Each `receive`, as its job and its number, in the order that home first heard of them.
+  receives: List<(JobId, Size)> = [],
+}
+
+// Only what a host sends to itself is sure to arrive, unless the network is calm.
+fn Club.tick(edit self, is_calm: Bool) {
+  @now += 1
+  for packet in replace(edit @in_flight, []) {
+    if is_calm or packet.from == packet.to { @deliver(packet) }
+  }
+
+  for index in 0..@hosts.size {
+    if @hosts[index].next_alarm() is some(due) and due <= @now { @give(HostId(index), :alarm) }
+  }
+}
+
+fn Club.give(edit self, id: HostId, take event: Event) {
+  packets = @hosts[Int(id)].handle(@now, event)
+  @history += packets.filter(packet => packet.from != packet.to)
+  @in_flight += packets
+}
+
+fn Club.deliver(edit self, packet: Packet<Message>) {
+  if packet.message is :call(sent) and sent.request is :receive(_) {
+    @receives.push_unique((sent.job, sent.number))
+  }
+
+  @give(packet.to, :message(packet.from, packet.message))
+}
+
+// Half of the time this picks a recent message, so that jobs get somewhere.
+fn Club.deliver_any(edit self, edit rng: random.Rng) {
+  reach = if rng.below(2) == 0 { 6 } else { @history.size }
+  if rng.choice(@history.last_items(reach)) is some(packet) { @deliver(packet) }
+}
+
+fn Club.move_any(edit self, edit rng: random.Rng) {
+  from = rng.below(@hosts.size)
+  to = (from + rng.between(1, @hosts.size - 1)) % @hosts.size
+  @give(HostId(from), :alarm)
+  job = rng.choice(@hosts[from].running_jobs()) else return
+  @hosts[from].force_move(job, HostId(to))
+  @give(HostId(from), :alarm)
+}
+
+// The jobs at home that lack the answer to a call which was performed, each with the number of that
+// call and of its moves. A job that has only just arrived is left out, since it has yet to ask.
+fn Club.owed_at_home(self) -> List<(JobId, Size, Size)> {
+  host = @hosts[Int(here)]
+  host.residents.filter_map(resident => {
+    open = try resident.process.open_call()
+    if host.arrivals.get(Trip { job: open.job, number: resident.moves }) == @now { return none }
+    if host.home.deputies[open.job].next_call == open.number { return none }
+    (open.job, open.number, resident.moves)
+  })
+}
+
+fn expect_each_line_to_reach_its_reader(seed: Int) {
+  var rng = random.new(seed)
+  var club = Club { hosts: List.filled_by(3, index => idle_host(HostId(index))) }
+  (readers, rounds) = (List.filled_by(rng.between(1, 3), index => JobId(index)), 4)
+  reading: List<Step> = [:repeat(rounds), :call(:receive("p")), :call(:print("$line")), :end]
+  for job in readers { club.give(here, :start(Process(job, here, 1, reading))) }
+  pause = Step.compute(rng.between(1, 60) * work_per_ms)
+  writing: List<Step> = [:repeat(rounds * readers.size), pause, :call(:send("p", "$round")), :end]
+  club.give(here, :start(Process(JobId(readers.size), here, 1, writing)))
+
+  calm_from = rng.between(100, 1000)
+  var owed = club.owed_at_home()
+  while club.hosts.any(host => not host.residents.is_empty() or not host.leaving.is_empty()) {
+    // Once the network is calm, every job runs to its end, and hears that it has.
+    expect club.now < calm_from + 5000
+
+    is_calm = club.now >= calm_from
+    club.tick(is_calm)
+    if not is_calm {
+      if rng.below(8) == 0 { club.move_any(edit rng) }
+      for _ in 0..rng.below(4) { club.deliver_any(edit rng) }
+    }
+
+    // At home an answer takes 1ms, whatever the network does.
+    owed_before = replace(edit owed, club.owed_at_home())
+    expect owed.filter(each => owed_before.has(each)) == []
+  }
+
+  // The nth `receive` gets the nth line.
+  var due = Map<JobId, List<Text>>()
+  for index, (job, _) in club.receives { due.get_or_insert(job, []).push("{index + 1}") }
+  for job in readers {
+    expect due[job].size == rounds and club.hosts[Int(here)].home.deputies[job].output == due[job]
+  }
+}
+
+test "each reader gets its lines, however it moves and whenever messages arrive" (seed: u32) {
+  set_time_limit(120s)
+  expect_each_line_to_reach_its_reader(seed)
 }
