@@ -17,6 +17,9 @@
 4. My job is never lost, and never runs on two machines at once.
 5. A job that shares no file or pipe gives the same output, wherever it ran.
 6. The same scenario and seed give the same report.
+7. A job that waits for a pipe gets the line that's due to it, once, and carries on, however it has
+   moved and however late or often the network delivers messages.
+8. No job waits for ever for the answer to a call that its home has performed.
 
 ## Other rules
 - Computing jobs share a processor equally. If a host's jobs need n times its memory, it's n times
@@ -30,6 +33,8 @@
 - `read` gives an empty line if the file is missing or has no more lines. Each job keeps its own
   position in each file, and a `write` doesn't reset it.
 - Pipes have no size limit. The reader that has waited longest gets the next line.
+- A job that waits at home for a pipe gets its line as promptly as one that never left. One that's
+  away may have to ask again, if the answer is lost or goes to a host that it has left.
 - Outside a loop, `$round` is 1. Before any read, `$line` is empty.
 - A job has finished when its home hears that it has exited.
 - A stop also ends a job's prints and pipe messages. The process may run on, or even move, until

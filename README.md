@@ -67,7 +67,8 @@ a half hours take about four seconds.
 ## How the hosts behave
 
 - **Relaying** (src/home.stet, src/host.stet). A job numbers its calls, and repeats each until it's
-  answered, from wherever it is by then. Its deputy performs only the next number.
+  answered, from wherever it is by then. Its deputy performs only the next number. At home nothing
+  is lost, so a job asks just once, and a pipe's line goes straight to a reader that's there.
 - **Choosing** (src/placement.stet, src/balancing.stet). A host adds up the time that a job would
   have saved on each peer, for as long as that peer has looked better, and expects as much again.
   Once that exceeds the cost of the transfer, it offers the job, and the peer checks the estimate
@@ -93,6 +94,8 @@ Proved:
 Only tested, by examples and by whole runs of random clubs on bad networks:
 - That hosts route calls, answers and stops correctly, so that jobs finish with the right files and
   output, and that reads and pipes give the right lines.
+- That a job which waits for a pipe gets its line once and in its turn, and that no job is left
+  without an answer, however it moves and however late or often messages arrive.
 - That a job is never lost, and never runs in two places.
 - The estimates themselves, the loads that go into them, and that jobs spread out and come back.
 - The scenario reader, the timing, the report, and that a seed repeats it.

@@ -34,7 +34,8 @@ type Resident { process: Process, moves: Size = 0, sent: Sent? = none, habits: H
 // When the open call was first sent from this host, and when to repeat it.
 type Sent { first: Millis, again: Millis? }
 
-// A call that's waiting for a pipe, and where to send its answer.
+// A call that's waiting for a pipe, and the host that its latest copy came from. Copies can arrive
+// out of order, so the job may have left that host.
 type Parked { call: Call, caller: HostId }
 
 pub type Host {
@@ -155,6 +156,7 @@ fn Host.compute_until(edit self, now: Millis) {
 }
 
 // Sends each new call, and repeats those that are overdue, less often the longer they've waited.
+// A call at home is sent only once, since neither it nor its answer can be lost.
 fn Host.send_calls(edit self) {
   for edit resident in @residents {
     if resident.sent is some(sent) and not (sent.again is some(due) and due <= @now) { continue }
@@ -214,7 +216,10 @@ fn Host.wake_reader(edit self, pipe: Text) {
   if @home.pipes[pipe].is_empty() { return }  // The send was a repeat.
   index = @parked.find_where(parked => parked.call.request == :receive(pipe)) else return
   parked = @parked.remove(index)
-  @serve(parked.call, parked.caller)
+
+  // A reader that's here won't ask again, so its answer mustn't go to a host that it has left.
+  is_here = @find_resident(parked.call.job) is not none
+  @serve(parked.call, if is_here { @id } else { parked.caller })
 }
 
 // The deputy shuts the job out at once. The process may run on for a while, but to no effect.

@@ -146,13 +146,15 @@ test "a repeated send doesn't cost a reader its place in the line" {
 }
 
 test "a reader that has come home is answered there, despite a late call from where it was" {
+  // In the last case, the line is sent before the reader's own call at home has been served.
+  callers = each<List<HostId>>([here, there], [there, here], [there])
   var home = idle_host(), away = idle_host(there)
   home.home.add_deputy(bob)
   home.start_job(0, ann, [:call(:receive("p"))])
   _ = away.hear(here, home.push_out(ann, there))
   _ = home.hear(there, :arrived(Trip { job: ann, number: 1 }))
   _ = home.hear(there, away.push_out(ann, here))
-  for caller in [here, there] { _ = home.hear(caller, call(ann, 0, :receive("p"))) }
+  for caller in callers { _ = home.hear(caller, call(ann, 0, :receive("p"))) }
   expect home.hear(here, call(bob, 0, :send("p", "hi")))
     == [(here, :answer(bob, 0, :done)), (here, :answer(ann, 0, :line("hi")))]
 }
