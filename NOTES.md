@@ -29,7 +29,8 @@
 - Only images take bandwidth, and they don't compete for it. A lost one is sent again whole.
 - A job that's frozen for a move stays frozen until its image gets through, even in a long outage.
 - Hosts know each link's settings, but not its outages. They offer no job to a peer that has been
-  silent for 2s, and offer at most one every 500ms.
+  silent for 2s, and offer at most one every 500ms. A job can still reach, by way of a third host,
+  one that's cut off from its home. Its calls then wait for the outage to end.
 - `read` gives an empty line if the file is missing or has no more lines. Each job keeps its own
   position in each file, and a `write` doesn't reset it.
 - Pipes have no size limit. The reader that has waited longest gets the next line.

@@ -4,7 +4,20 @@ import ./scenario
 const first = JobId(0)
 const second = JobId(1)
 
-fn run_text(text: Str) -> Simulation { run(scenario.parse(text), :share_jobs, 1) }
+// Hosts go on trading reports while a job hangs, so such a run would last for two simulated years.
+// Even the slowest club here needs only a few minutes, unless its test gives another limit.
+const patience = 30 * 60_000
+
+fn Simulation.step_before(edit self, limit: Millis = patience) {
+  @step()
+  expect @now < limit
+}
+
+fn run_text(text: Str, seed: Int = 1, limit: Millis = patience) -> Simulation {
+  var simulation = Simulation(scenario.parse(text), :share_jobs, seed)
+  while not simulation.is_over() { simulation.step_before(limit) }
+  simulation
+}
 
 test "a lone job takes its work over the speed, 2ms for each call, and 1ms to exit" {
   simulation = run_text("host a speed 50%\njob j home a start 1s\ncompute 3s\nprint hi\nend")
@@ -104,7 +117,10 @@ test "a job leaves a machine that it has outgrown" {
 
 test "a machine that's cut off is passed over for one that can be reached" {
   club = far_and_fast + "host c speed 200%\noutage a b from 1s to 1h\n"
-  expect run_text(club + "job j home a start 1s\ncompute 4s\nend").route(first)[0] == 2
+
+  // The job goes on from c to b, and then can't tell its home of its exit until the outage ends.
+  simulation = run_text(club + "job j home a start 1s\ncompute 4s\nend", limit: 61 * 60_000)
+  expect simulation.route(first)[0] == 2
 }
 
 fn Simulation.run_until(edit self, time: Millis) {
@@ -220,7 +236,7 @@ fn checked_run(seed: Int) -> Simulation {
       if simulation.now < stop.at { logs_at_stop[stop.job] = simulation.log_of(club, stop.job) }
     }
 
-    simulation.step()
+    simulation.step_before()
     for job in jobs { simulation.expect_one_copy(club, job) }
   }
 
@@ -266,7 +282,7 @@ test "the random clubs do move jobs, bring them back and stop them away from hom
 
 test "a pipe between traveling jobs keeps its order" (seed: u32) {
   set_time_limit(120s)
-  club = scenario.parse("""
+  club = """
     host a speed 20%
     host b
     host c speed 150%
@@ -284,8 +300,8 @@ test "a pipe between traveling jobs keeps its order" (seed: u32) {
         append out $line
       end
     end
-    """)
-  simulation = run(club, :share_jobs, seed)
+    """
+  simulation = run_text(club, seed)
   expect simulation.route(first) != [] and simulation.route(second) != []
   expect simulation.hosts[0].home.files["out"] == List.filled_by(20, index => "{index + 1}")
 }
@@ -305,11 +321,9 @@ test "readers who come and go get every line of a slow pipe" (seed: u32) {
 
   text += "job w home a\nrepeat {readers * rounds}\ncompute 30s\nsend p $round\nend\nend"
   var simulation = Simulation(scenario.parse(text), :share_jobs, seed)
-  while not simulation.is_over() {
-    // All of the work would take under an hour at home.
-    expect simulation.now < 2 * 3_600_000
-    simulation.step()
-  }
+
+  // All of the work would take under an hour at home.
+  while not simulation.is_over() { simulation.step_before(2 * 3_600_000) }
 
   var lines = List<Int>()
   for reader in 0..readers {
