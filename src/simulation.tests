@@ -1,4 +1,5 @@
 import random
+import ./clubs
 import ./scenario
 
 const first = JobId(0)
@@ -159,13 +160,15 @@ test "a stop frees the processor, and a second one or a late one changes nothing
 // A job's script, and what it has to produce, as worked out here without any of the program's code.
 data Plan { script: Text = "", log: List<Text> = [], output: List<Text> = [] }
 
-// Each job appends to its own log, reads that back, and mails lines to itself through a pipe.
+// Each job appends to its own log, reads that back, and mails lines to itself through a pipe. After
+// each append, it overwrites a second file with the same line.
 fn random_plan(edit rng: random.Rng, name: Str) -> Plan {
   var plan = Plan {}, lines_read = 0
   for phase in 0..rng.between(2, 6) {
     plan.script += "grow {rng.between(1, 4)}MB\ncompute {rng.between(1, 3000)}ms\n"
     rounds = rng.between(1, 40)
     plan.script += "repeat {rounds}\nappend {name}.log {phase}.$round\n"
+    plan.script += "write {name}.last {phase}.$round\n"
     plan.script += "compute {rng.between(1, 30)}ms\nsend {name} {phase}.$round\nend\n"
     for round in 1..=rounds { plan.log.push("{phase}.{round}") }
 
@@ -180,33 +183,34 @@ fn random_plan(edit rng: random.Rng, name: Str) -> Plan {
 
 // Returns the scenario's text and each job's plan. Some jobs are stopped.
 fn random_club(seed: Int) -> (Text, List<Plan>) {
-  var rng = random.new(seed), text = "", plans = List<Plan>()
-  host_count = rng.between(2, 4)
-  for host in 0..host_count {
-    text += "host h{host} speed {rng.between(10, 400)}% memory {rng.between(10, 100)}MB\n"
-  }
-
-  // The longest jitter lets a copy of a message turn up after the job has moved several times.
-  jitter = rng.choice([0, 5, 50, 1500]) else 0
-  text += "network latency {rng.below(20)}ms jitter {jitter}ms loss {rng.below(50)}%"
-  text += " duplicates {rng.below(80)}%\n"
-  for _ in 0..rng.below(4) {
-    (host, from) = (rng.between(1, host_count - 1), rng.below(20_000))
-    text += "outage h{rng.below(host)} h{host} from {from}ms to {from + rng.between(1, 5000)}ms\n"
-  }
-
+  var rng = random.new(seed), plans = List<Plan>()
+  var text = clubs.random_hosts(edit rng)
   for job in 0..rng.between(1, 5) {
     plan = random_plan(edit rng, "j{job}")
     text += "job j{job} home h{rng.below(2)} start {rng.below(2000)}ms\n{plan.script}end\n"
-    if rng.below(3) == 0 { text += "stop j{job} at {rng.between(2000, 15_000)}ms\n" }
     plans.push(plan)
+
+    // An early stop is the likeliest to find its job away from home.
+    latest = if rng.below(3) == 0 { 15_000 } else { 5000 }
+    if rng.below(2) == 0 { text += "stop j{job} at {rng.between(2000, latest)}ms\n" }
   }
 
   (text, plans)
 }
 
-fn Simulation.log_of(self, club: Scenario, job: JobId) -> List<Text> {
-  @hosts[Int(club.job(job).home)].home.files.get("{club.job(job).name}.log") else []
+// What a job's two files hold.
+data Written { log: List<Text>, last: List<Text> }
+
+fn Simulation.written_by(self, club: Scenario, id: JobId) -> Written {
+  job = club.job(id)
+  files = @hosts[Int(job.home)].home.files
+  Written { log: files.get("{job.name}.log") else [], last: files.get("{job.name}.last") else [] }
+}
+
+// A late copy of a write would put an older line back, so this has to hold after every step.
+fn Written.expect_in_step(self) {
+  before_append = @log.first_items(max(@log.size - 1, 0))
+  expect @last == @log.last_items(1) or @last == before_append.last_items(1)
 }
 
 // A job that hasn't ended is running on one host, or is on its way to one.
@@ -228,28 +232,34 @@ fn Simulation.expect_sound_travels(self, club: Scenario, job: JobId) {
 fn checked_run(seed: Int) -> Simulation {
   (text, plans) = random_club(seed)
   club = scenario.parse(text)
-  var simulation = Simulation(club, :share_jobs, seed), logs_at_stop = Map<JobId, List<Text>>()
+  var simulation = Simulation(club, :share_jobs, seed), written_at_stop = Map<JobId, Written>()
   jobs = List.filled_by(plans.size, index => JobId(index))
   while not simulation.is_over() {
     for stop in club.stops {
       // The last time that this is kept is just before the stop.
-      if simulation.now < stop.at { logs_at_stop[stop.job] = simulation.log_of(club, stop.job) }
+      if simulation.now >= stop.at { continue }
+      written_at_stop[stop.job] = simulation.written_by(club, stop.job)
     }
 
     simulation.step_before()
-    for job in jobs { simulation.expect_one_copy(club, job) }
+    for job in jobs {
+      simulation.expect_one_copy(club, job)
+      simulation.written_by(club, job).expect_in_step()
+    }
   }
 
   // Give stray copies of messages and stopped processes time to do harm.
   simulation.run_until(simulation.now + 5000)
   for job in jobs {
-    (plan, deputy, log) = (plans[Int(job)], simulation.deputy(job), simulation.log_of(club, job))
+    (plan, deputy) = (plans[Int(job)], simulation.deputy(job))
+    written = simulation.written_by(club, job)
     simulation.expect_sound_travels(club, job)
     if deputy.status is :stopped(_) {
-      expect log == logs_at_stop[job] and log == plan.log[..log.size]
+      expect written == written_at_stop[job] and written.log == plan.log[..written.log.size]
       expect deputy.output == plan.output[..deputy.output.size]
     } else {
-      expect deputy.status is :finished(_) and log == plan.log and deputy.output == plan.output
+      expect deputy.status is :finished(_) and deputy.output == plan.output
+      expect written.log == plan.log and written.last == plan.log.last_items(1)
     }
   }
 

@@ -1,0 +1,37 @@
+// Draws the hosts and the network of a club, for the tests of whole runs.
+import random
+
+fn random_link(edit rng: random.Rng) -> Text {
+  // The longest jitter lets a copy of a message turn up after the job has moved several times.
+  jitter = rng.choice([0, 5, 50, 1500]) else 0
+  bandwidth = rng.choice([20, 100, 1000]) else 100
+  "latency {rng.below(20)}ms jitter {jitter}ms bandwidth {bandwidth}MB/s"
+    + " loss {rng.below(50)}% duplicates {rng.below(80)}%"
+}
+
+// Returns the names of two different hosts, in either order.
+fn random_pair(edit rng: random.Rng, host_count: Int) -> Text {
+  host = rng.below(host_count)
+  "h{host} h{(host + rng.between(1, host_count - 1)) % host_count}"
+}
+
+// Returns the start of a scenario. Its hosts are h0, h1 and up to two more.
+pub fn random_hosts(edit rng: random.Rng) -> Text {
+  var text = ""
+  host_count = rng.between(2, 4)
+  for host in 0..host_count {
+    text += "host h{host} speed {rng.between(10, 400)}% memory {rng.between(10, 100)}MB\n"
+  }
+
+  text += "network {random_link(edit rng)}\n"
+  for _ in 0..rng.below(3) {
+    text += "link {random_pair(edit rng, host_count)} {random_link(edit rng)}\n"
+  }
+
+  for _ in 0..rng.below(4) {
+    (hosts, from) = (random_pair(edit rng, host_count), rng.below(20_000))
+    text += "outage {hosts} from {from}ms to {from + rng.between(1, 5000)}ms\n"
+  }
+
+  text
+}
