@@ -1,6 +1,10 @@
 // Draws the hosts and the network of a club, for the tests of whole runs.
 import random
 
+// Hosts go on trading reports while a job hangs, so such a run would last for two simulated years.
+// Even the slowest club needs only a few minutes, unless its test gives another limit.
+pub const patience = 30 * 60_000
+
 fn random_link(edit rng: random.Rng) -> Text {
   // The longest jitter lets a copy of a message turn up after the job has moved several times.
   jitter = rng.choice([0, 5, 50, 1500]) else 0

@@ -1,13 +1,9 @@
 import random
-import ./clubs
+import ./clubs { patience }
 import ./scenario
 
 const first = JobId(0)
 const second = JobId(1)
-
-// Hosts go on trading reports while a job hangs, so such a run would last for two simulated years.
-// Even the slowest club here needs only a few minutes, unless its test gives another limit.
-const patience = 30 * 60_000
 
 fn Simulation.step_before(edit self, limit: Millis = patience) {
   @step()
