@@ -39,8 +39,10 @@ pub type Home {
   pub readonly pipes: Map<Text, Deque<Text>> = Map(),
   pub readonly deputies: Map<JobId, Deputy> = Map(),
 }
-  // Only a job's call changes a file.
-  claim every method except [serve] { identical(@files, old @files) }
+  // Only a job's call changes a file or a pipe.
+  claim every method except [serve] {
+    identical(@files, old @files) and identical(@pipes, old @pipes)
+  }
 
   // Nothing revives a stopped job.
   claim every method {
@@ -85,6 +87,48 @@ spec fn lines_after(request: Request, name: Text, lines: [Text]) -> [Text] {
   }
 }
 
+// The lines in a pipe, oldest first.
+spec fn Home.in_pipe(self, name: Text) -> [Text] {
+  if @pipes.get(name) is some(lines) { lines.items() } else { [] }
+}
+
+// What the pipe `name` should hold after a request, if it held `lines` before.
+spec fn pipe_after(request: Request, name: Text, lines: [Text]) -> [Text] {
+  match request {
+    :send(pipe, line) if pipe == name => lines + [line]
+    :receive(pipe) if pipe == name and lines.size > 0 => lines[1..]
+    else => lines
+  }
+}
+
+spec fn Home.output(self, job: JobId) -> [Text] {
+  if @deputies.get(job) is some(deputy) { deputy.output } else { [] }
+}
+
+// How many lines of a file a job has read.
+spec fn Home.position(self, job: JobId, file: Text) -> Int {
+  if @deputies.get(job) is some(deputy) { deputy.lines_read.get(file) else 0 } else { 0 }
+}
+
+spec fn Home.next_line(self, job: JobId, file: Text) -> Text? {
+  lines_of(@files, file).get(@position(job, file))
+}
+
+spec fn Home.is_right_answer(self, call: Call, answer: Answer) -> Bool {
+  match call.request {
+    :read_line(file) => answer is :line(line) and line == (@next_line(call.job, file) else "")
+    :receive(pipe) => answer is :line(line) and @in_pipe(pipe).first() == line
+    else => answer is :done
+  }
+}
+
+// True if this answers the latest call that was performed for the job.
+spec fn Home.has_answered(self, job: JobId, number: Int, answer: Answer) -> Bool {
+  @deputies.get(job) is some(deputy)
+    and deputy.next_call == number + 1
+    and deputy.last_answer == answer
+}
+
 pub fn Home.add_deputy(edit self, job: JobId) {
   require not @deputies.has(job)
   claim @is_running(job) and @next_call(job) == 0
@@ -119,6 +163,45 @@ pub fn Home.serve(edit self, call: Call, now: Millis) -> Outcome {
       lines_of(@files, name) == lines_after(call.request, name, lines_of(old @files, name))
     }
   }
+
+  // A pipe gives out each line once, oldest first, and a reader waits only while it's empty.
+  claim if (old self).is_due(call) {
+    every name: Text {
+      @in_pipe(name) == pipe_after(call.request, name, (old self).in_pipe(name))
+    }
+  }
+
+  claim (result is :waiting)
+    == ((old self).is_due(call)
+      and call.request is :receive(pipe)
+      and (old self).in_pipe(pipe).is_empty())
+
+  // A job's place in a file moves only past a line that it has read.
+  claim if (old self).is_due(call) {
+    every name: Text {
+      is_read =
+        call.request == :read_line(name) and (old self).next_line(call.job, name) is not none
+      @position(call.job, name) == (old self).position(call.job, name) + if is_read { 1 } else { 0 }
+    }
+  }
+
+  claim if (old self).is_due(call) {
+    printed: [Text] = if call.request is :print(line) { [line] } else { [] }
+    @output(call.job) == (old self).output(call.job) + printed
+  }
+
+  // Only a call that has been performed is answered, and a repeat gets the same answer again.
+  claim if result is :answered(answer) {
+    @has_answered(call.job, call.number, answer)
+      and (not (old self).is_due(call) or (old self).is_right_answer(call, answer))
+  }
+
+  claim if (old self).next_call(call.job) == call.number + 1 and not @is_stopped(call.job) {
+    result is :answered(_)
+  }
+
+  // A job runs until it exits.
+  claim if (old self).is_due(call) { @is_running(call.job) == (call.request is not :exit) }
 
   // A stopped job changes no file.
   claim if (old self).is_stopped(call.job) { identical(@files, old @files) }
