@@ -66,11 +66,11 @@ pub fn Home.is_stopped(self, job: JobId) -> Bool {
   @deputies.get(job) is some(deputy) and deputy.status is :stopped(_)
 }
 
-spec fn Home.next_call(self, job: JobId) -> Int? {
+pub spec fn Home.next_call(self, job: JobId) -> Int? {
   if @deputies.get(job) is some(deputy) { deputy.next_call } else { none }
 }
 
-spec fn Home.is_due(self, call: Call) -> Bool {
+pub spec fn Home.is_due(self, call: Call) -> Bool {
   @is_running(call.job) and @next_call(call.job) == call.number
 }
 
@@ -88,7 +88,7 @@ spec fn lines_after(request: Request, name: Text, lines: [Text]) -> [Text] {
 }
 
 // The lines in a pipe, oldest first.
-spec fn Home.in_pipe(self, name: Text) -> [Text] {
+pub spec fn Home.in_pipe(self, name: Text) -> [Text] {
   if @pipes.get(name) is some(lines) { lines.items() } else { [] }
 }
 
@@ -114,7 +114,7 @@ spec fn Home.next_line(self, job: JobId, file: Text) -> Text? {
   lines_of(@files, file).get(@position(job, file))
 }
 
-spec fn Home.is_right_answer(self, call: Call, answer: Answer) -> Bool {
+pub spec fn Home.is_right_answer(self, call: Call, answer: Answer) -> Bool {
   match call.request {
     :read_line(file) => answer is :line(line) and line == (@next_line(call.job, file) else "")
     :receive(pipe) => answer is :line(line) and @in_pipe(pipe).first() == line
@@ -123,10 +123,24 @@ spec fn Home.is_right_answer(self, call: Call, answer: Answer) -> Bool {
 }
 
 // True if this answers the latest call that was performed for the job.
-spec fn Home.has_answered(self, job: JobId, number: Int, answer: Answer) -> Bool {
+pub spec fn Home.has_answered(self, job: JobId, number: Int, answer: Answer) -> Bool {
   @deputies.get(job) is some(deputy)
     and deputy.next_call == number + 1
     and deputy.last_answer == answer
+}
+
+// True if a call is a `receive` that's due, from a pipe that's empty.
+pub spec fn Home.must_wait(self, call: Call) -> Bool {
+  @is_due(call) and call.request is :receive(pipe) and @in_pipe(pipe).is_empty()
+}
+
+// What the arrival of a call may do to a home. If it's due, it changes the files as it asks, and
+// its number is used up, unless it has to wait for a pipe. Otherwise it changes nothing at all.
+pub spec fn Home.follows(self, before: Home, call: Call) -> Bool {
+  if not before.is_due(call) { return identical(self, before) }
+  (before.must_wait(call) or @next_call(call.job) == call.number + 1) and every name: Text {
+    lines_of(@files, name) == lines_after(call.request, name, lines_of(before.files, name))
+  }
 }
 
 pub fn Home.add_deputy(edit self, job: JobId) {
@@ -171,10 +185,7 @@ pub fn Home.serve(edit self, call: Call, now: Millis) -> Outcome {
     }
   }
 
-  claim (result is :waiting)
-    == ((old self).is_due(call)
-      and call.request is :receive(pipe)
-      and (old self).in_pipe(pipe).is_empty())
+  claim (result is :waiting) == (old self).must_wait(call)
 
   // A job's place in a file moves only past a line that it has read.
   claim if (old self).is_due(call) {

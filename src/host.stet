@@ -58,6 +58,29 @@ pub type Host {
   expected: List<Reservation> = [],
   offer: OpenOffer? = none,
 }
+  // No line is left in a pipe while a reader waits for it, and no job waits in two places.
+  claim every parked in @parked { @home.must_wait(parked.call) }
+  claim has_no_job_twice(@parked)
+
+  // A call's number that's used up never comes round again.
+  claim every method {
+    every job, deputy in old @home.deputies {
+      @home.next_call(job) is some(next) and next >= deputy.next_call
+    }
+  }
+
+  // Nothing that a host does revives a stopped job, or performs another of its calls.
+  claim every method {
+    every job: JobId {
+      if (old @home).is_stopped(job) {
+        identical(@home.deputies.get(job), (old @home).deputies.get(job))
+      }
+    }
+  }
+
+spec fn has_no_job_twice(queue: [Parked]) -> Bool {
+  every parked in queue { queue.count(each => each.call.job == parked.call.job) == 1 }
+}
 
 pub fn Host.new(id: HostId, machine: Machine, take wiring: Wiring, take files: Files) -> Host {
   Host { id, machine, wiring, home: Home(files) }
@@ -66,6 +89,19 @@ pub fn Host.new(id: HostId, machine: Machine, take wiring: Wiring, take files: F
 // Returns the packets to send. The caller has to give the host an event by its `next_alarm`.
 pub fn Host.handle(edit self, now: Millis, take event: Event) -> List<Packet<Message>> {
   require now >= @now
+
+  // Only a call changes a file, and only when it's due. No call from a stopped job is ever due.
+  claim match old event {
+    :message(_, :call(call)) => @home.follows(old @home, call)
+    :start(_) | :stop(_) => identical(@home.files, old @home.files)
+    :message(_, _) | :alarm => identical(@home, old @home)
+  }
+
+  // A stop takes effect as it's given, and from then on that job's calls change nothing.
+  claim if old event is :stop(job) and (old @home).is_running(job) { @home.is_stopped(job) }
+  claim if old event is :message(_, :call(call)) and (old @home).is_stopped(call.job) {
+    identical(@home, old @home)
+  }
 
   @compute_until(now)
   match take event {
@@ -123,6 +159,12 @@ fn Host.broadcast(edit self, message: Message) {
 }
 
 fn Host.receive(edit self, from: HostId, take message: Message) {
+  claim if old message is :call(call) {
+    @home.follows(old @home, call)
+  } else {
+    identical(@home, old @home)
+  }
+
   match take message {
     :call(call) => @serve(call, from)
     :answer(job, number, answer) => @take_answer(job, number, answer)
@@ -192,10 +234,19 @@ fn Host.discard(edit self, jobs: [JobId]) {
 // Acting for jobs whose home this is
 
 fn Host.serve(edit self, call: Call, caller: HostId) {
+  claim @home.follows(old @home, call)
+
   match @home.serve(call, @now) {
     :answered(answer) => {
+      @parked.retain(parked => parked.call.job != call.job or parked.call.number != call.number)
+      woken = if call.request is :send(pipe, _) {
+        wake_reader(edit @home, edit @parked, pipe, @now)
+      } else {
+        none
+      }
+
       @send(caller, :answer(call.job, call.number, answer))
-      if call.request is :send(pipe, _) { @wake_reader(pipe) }
+      if woken is some((reader, line)) { @answer_reader(reader, line) }
     }
     :waiting => @park(call, caller)
     :ignored => {}
@@ -204,6 +255,8 @@ fn Host.serve(edit self, call: Call, caller: HostId) {
 
 // A call that's repeated keeps its place in the line, but it may now come from another host.
 fn Host.park(edit self, call: Call, caller: HostId) {
+  proved require @home.must_wait(call)
+
   if edit @parked.first_where(parked => parked.call.job == call.job) is some(parked) {
     parked.caller = caller
   } else {
@@ -211,15 +264,46 @@ fn Host.park(edit self, call: Call, caller: HostId) {
   }
 }
 
-// The job that has waited longest gets the message.
-fn Host.wake_reader(edit self, pipe: Text) {
-  if @home.pipes[pipe].is_empty() { return }  // The send was a repeat.
-  index = @parked.find_where(parked => parked.call.request == :receive(pipe)) else return
-  parked = @parked.remove(index)
+// The job that has waited longest gets the message. This can't be a method, since Host's claims
+// don't hold until it returns.
+fn wake_reader(
+  edit own: Home,
+  edit queue: List<Parked>,
+  pipe: Text,
+  now: Millis,
+) -> (Parked, Answer)? {
+  proved require has_no_job_twice(queue)
+  proved require every parked in queue {
+    own.must_wait(parked.call)
+      or (own.is_due(parked.call)
+        and parked.call.request == :receive(pipe)
+        and own.in_pipe(pipe).size == 1)
+  }
 
-  // A reader that's here won't ask again, so its answer mustn't go to a host that it has left.
-  is_here = @find_resident(parked.call.job) is not none
-  @serve(parked.call, if is_here { @id } else { parked.caller })
+  claim has_no_job_twice(queue) and every parked in queue { own.must_wait(parked.call) }
+  claim identical(own.files, old own.files)
+  claim if result is some((reader, answer)) {
+    (old queue).has(reader)
+      and not (old own).must_wait(reader.call)
+      and own.has_answered(reader.call.job, reader.call.number, answer)
+      and every other: JobId {
+        other == reader.call.job
+          or identical(own.deputies.get(other), (old own.deputies).get(other))
+      }
+  } else {
+    identical(own, old own)
+  }
+
+  index = try queue.find_where(parked => parked.call.request == :receive(pipe))
+  :answered(answer) = own.serve(queue[index].call, now) else return none  // The send was a repeat.
+  (queue.remove(index), answer)
+}
+
+// A reader that's here won't ask again, so its answer mustn't go to a host that it has left.
+fn Host.answer_reader(edit self, reader: Parked, answer: Answer) {
+  is_here = @find_resident(reader.call.job) is not none
+  to = if is_here { @id } else { reader.caller }
+  @send(to, :answer(reader.call.job, reader.call.number, answer))
 }
 
 // The deputy shuts the job out at once. The process may run on for a while, but to no effect.
