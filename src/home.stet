@@ -93,7 +93,7 @@ pub spec fn Home.in_pipe(self, name: Text) -> [Text] {
 }
 
 // What the pipe `name` should hold after a request, if it held `lines` before.
-spec fn pipe_after(request: Request, name: Text, lines: [Text]) -> [Text] {
+pub spec fn pipe_after(request: Request, name: Text, lines: [Text]) -> [Text] {
   match request {
     :send(pipe, line) if pipe == name => lines + [line]
     :receive(pipe) if pipe == name and lines.size > 0 => lines[1..]
@@ -101,22 +101,18 @@ spec fn pipe_after(request: Request, name: Text, lines: [Text]) -> [Text] {
   }
 }
 
-spec fn Home.output(self, job: JobId) -> [Text] {
-  if @deputies.get(job) is some(deputy) { deputy.output } else { [] }
+// How many lines of a file the job has read.
+spec fn Deputy.position(self, file: Text) -> Int { @lines_read.get(file) else 0 }
+
+spec fn Deputy.next_line(self, files: Files, file: Text) -> Text? {
+  lines_of(files, file).get(@position(file))
 }
 
-// How many lines of a file a job has read.
-spec fn Home.position(self, job: JobId, file: Text) -> Int {
-  if @deputies.get(job) is some(deputy) { deputy.lines_read.get(file) else 0 } else { 0 }
-}
-
-spec fn Home.next_line(self, job: JobId, file: Text) -> Text? {
-  lines_of(@files, file).get(@position(job, file))
-}
-
-pub spec fn Home.is_right_answer(self, call: Call, answer: Answer) -> Bool {
+spec fn Home.is_right_answer(self, call: Call, answer: Answer) -> Bool {
   match call.request {
-    :read_line(file) => answer is :line(line) and line == (@next_line(call.job, file) else "")
+    :read_line(file) => answer is :line(line)
+      and @deputies.get(call.job) is some(deputy)
+      and line == (deputy.next_line(@files, file) else "")
     :receive(pipe) => answer is :line(line) and @in_pipe(pipe).first() == line
     else => answer is :done
   }
@@ -129,18 +125,53 @@ pub spec fn Home.has_answered(self, job: JobId, number: Int, answer: Answer) -> 
     and deputy.last_answer == answer
 }
 
+// True if the call was performed, and gave this answer unless the job has gone on to another.
+pub spec fn Home.stands_by(self, job: JobId, number: Int, answer: Answer) -> Bool {
+  @has_answered(job, number, answer) or (@next_call(job) is some(next) and next > number + 1)
+}
+
+// True if this was the job's latest call to be performed, so that it may lack the answer.
+pub spec fn Home.owes_answer(self, call: Call) -> Bool {
+  @next_call(call.job) == call.number + 1 and not @is_stopped(call.job)
+}
+
+pub spec fn Home.differs_only_in(self, other: Home, a: JobId, b: JobId) -> Bool {
+  every job: JobId {
+    job == a or job == b or identical(@deputies.get(job), other.deputies.get(job))
+  }
+}
+
 // True if a call is a `receive` that's due, from a pipe that's empty.
 pub spec fn Home.must_wait(self, call: Call) -> Bool {
   @is_due(call) and call.request is :receive(pipe) and @in_pipe(pipe).is_empty()
 }
 
-// What the arrival of a call may do to a home. If it's due, it changes the files as it asks, and
-// its number is used up, unless it has to wait for a pipe. Otherwise it changes nothing at all.
+// What the arrival of a call does to a home's files, and to the job's deputy. If it's due, it takes
+// effect and its number is used up, unless it has to wait. Otherwise it changes nothing at all.
 pub spec fn Home.follows(self, before: Home, call: Call) -> Bool {
   if not before.is_due(call) { return identical(self, before) }
-  (before.must_wait(call) or @next_call(call.job) == call.number + 1) and every name: Text {
+  every name: Text {
     lines_of(@files, name) == lines_after(call.request, name, lines_of(before.files, name))
   }
+    and @deputies.get(call.job) is some(deputy)
+    and before.deputies.get(call.job) is some(earlier)
+    and if before.must_wait(call) {
+      identical(deputy, earlier)
+    } else {
+      deputy.has_performed(call, earlier, before.files)
+        and before.is_right_answer(call, deputy.last_answer)
+    }
+}
+
+spec fn Deputy.has_performed(self, call: Call, before: Deputy, files: Files) -> Bool {
+  printed: [Text] = if call.request is :print(line) { [line] } else { [] }
+  @next_call == call.number + 1
+    and @output == before.output + printed
+    and (if call.request is :exit { @status is :finished(_) } else { @status is :running })
+    and every file: Text {
+      is_read = call.request == :read_line(file) and before.next_line(files, file) is not none
+      @position(file) == before.position(file) + if is_read { 1 } else { 0 }
+    }
 }
 
 pub fn Home.add_deputy(edit self, job: JobId) {
@@ -160,6 +191,8 @@ pub fn Home.stop(edit self, job: JobId, now: Millis) {
 }
 
 pub fn Home.serve(edit self, call: Call, now: Millis) -> Outcome {
+  claim @follows(old self, call)
+
   // A call that's repeated, early or late changes nothing.
   claim if not (old self).is_due(call) { identical(self, old self) }
 
@@ -187,32 +220,9 @@ pub fn Home.serve(edit self, call: Call, now: Millis) -> Outcome {
 
   claim (result is :waiting) == (old self).must_wait(call)
 
-  // A job's place in a file moves only past a line that it has read.
-  claim if (old self).is_due(call) {
-    every name: Text {
-      is_read =
-        call.request == :read_line(name) and (old self).next_line(call.job, name) is not none
-      @position(call.job, name) == (old self).position(call.job, name) + if is_read { 1 } else { 0 }
-    }
-  }
-
-  claim if (old self).is_due(call) {
-    printed: [Text] = if call.request is :print(line) { [line] } else { [] }
-    @output(call.job) == (old self).output(call.job) + printed
-  }
-
   // Only a call that has been performed is answered, and a repeat gets the same answer again.
-  claim if result is :answered(answer) {
-    @has_answered(call.job, call.number, answer)
-      and (not (old self).is_due(call) or (old self).is_right_answer(call, answer))
-  }
-
-  claim if (old self).next_call(call.job) == call.number + 1 and not @is_stopped(call.job) {
-    result is :answered(_)
-  }
-
-  // A job runs until it exits.
-  claim if (old self).is_due(call) { @is_running(call.job) == (call.request is not :exit) }
+  claim if result is :answered(answer) { @has_answered(call.job, call.number, answer) }
+  claim if @owes_answer(call) { result is :answered(_) }
 
   // A stopped job changes no file.
   claim if (old self).is_stopped(call.job) { identical(@files, old @files) }

@@ -3,7 +3,7 @@
 part balancing, transfers
 
 import ./habits { Habits }
-import ./home { Answer, Call, Files, Home }
+import ./home { Answer, Call, Files, Home, pipe_after }
 import ./links { Wiring }
 import ./machine { Load, Machine, fully_busy }
 import ./network { Packet }
@@ -60,7 +60,12 @@ pub type Host {
 }
   // No line is left in a pipe while a reader waits for it, and no job waits in two places.
   claim every parked in @parked { @home.must_wait(parked.call) }
-  claim has_no_job_twice(@parked)
+  claim @parked.all_distinct(parked => parked.call.job)
+
+  claim every packet in @outbox { @may_send(packet) }
+
+  // A packet isn't taken back.
+  claim every method except [handle] { (old @outbox).is_prefix_of(@outbox) }
 
   // A call's number that's used up never comes round again.
   claim every method {
@@ -78,8 +83,49 @@ pub type Host {
     }
   }
 
-spec fn has_no_job_twice(queue: [Parked]) -> Bool {
-  every parked in queue { queue.count(each => each.call.job == parked.call.job) == 1 }
+spec fn Host.may_send(self, packet: Packet<Message>) -> Bool {
+  packet.from == @id and match packet.message {
+    :answer(job, number, answer) => @home.stands_by(job, number, answer)
+    else => true
+  }
+}
+
+spec fn has_answer(packets: [Packet<Message>], to: HostId, call: Call) -> Bool {
+  any packet in packets {
+    packet.to == to
+      and packet.message is :answer(job, number, _)
+      and job == call.job
+      and number == call.number
+  }
+}
+
+// A line that's sent goes to the reader that has waited longest, and if that's running here, it's
+// answered here. No other job's deputy is touched.
+spec fn Host.has_passed_on(self, call: Call, before: Host, packets: [Packet<Message>]) -> Bool {
+  if before.home.is_due(call)
+      and call.request is :send(pipe, line)
+      and others_waiting(before.parked, call.job)
+          .first_where(parked => parked.call.request == :receive(pipe))
+        is some(reader) {
+    packets.has(before.answer_for(reader, :line(line)))
+      and @home.differs_only_in(before.home, call.job, reader.call.job)
+      and every name: Text { @home.in_pipe(name) == before.home.in_pipe(name) }
+  } else {
+    @home.differs_only_in(before.home, call.job, call.job)
+      and (not before.home.is_due(call) or every name: Text {
+        @home.in_pipe(name) == pipe_after(call.request, name, before.home.in_pipe(name))
+      })
+  }
+}
+
+spec fn Host.answer_for(self, reader: Parked, answer: Answer) -> Packet<Message> {
+  is_here = @residents.any(resident => resident.process.job == reader.call.job)
+  message = Message.answer(reader.call.job, reader.call.number, answer)
+  Packet { from: @id, to: if is_here { @id } else { reader.caller }, message }
+}
+
+spec fn others_waiting(queue: [Parked], job: JobId) -> [Parked] {
+  queue.filter(parked => parked.call.job != job)
 }
 
 pub fn Host.new(id: HostId, machine: Machine, take wiring: Wiring, take files: Files) -> Host {
@@ -102,6 +148,15 @@ pub fn Host.handle(edit self, now: Millis, take event: Event) -> List<Packet<Mes
   claim if old event is :message(_, :call(call)) and (old @home).is_stopped(call.job) {
     identical(@home, old @home)
   }
+
+  claim every packet in result { @may_send(packet) }
+
+  // Each copy of a job's latest call is answered, once that has been performed.
+  claim if old event is :message(from, :call(call)) and @home.owes_answer(call) {
+    has_answer(result, from, call)
+  }
+
+  claim if old event is :message(_, :call(call)) { @has_passed_on(call, old self, result) }
 
   @compute_until(now)
   match take event {
@@ -147,14 +202,30 @@ pub fn Host.awaited_pipe(self, job: JobId) -> Text? {
 
 // True if each of this home's jobs has ended, or is waiting for a pipe.
 pub fn Host.has_nothing_to_expect(self) -> Bool {
+  claim result == every job, deputy in @home.deputies {
+    deputy.status is not :running or @parked.any(parked => parked.call.job == job)
+  }
+
+  spec running = @home.deputies.entry_list().filter(each => each.value.status is :running)
+  proof pigeonhole(@parked, parked => parked.call.job, running.map(each => each.key))
+  prove if running.all(each => @parked.any(parked => parked.call.job == each.key)) {
+    running.size <= @parked.size
+  } by {
+    pigeonhole(running, each => each.key, @parked.map(parked => parked.call.job))
+  }
+
   @home.deputies.count((_, deputy) => deputy.status is :running) == @parked.size
 }
 
 fn Host.send(edit self, to: HostId, take message: Message) {
+  proved require @may_send(Packet { from: @id, to, message })
+
   @outbox.push(Packet { from: @id, to, message })
 }
 
 fn Host.broadcast(edit self, message: Message) {
+  proved require message is :report(_) | :stopped(_)
+
   for to in @peers { @outbox.push(Packet { from: @id, to, message }) }
 }
 
@@ -235,10 +306,13 @@ fn Host.discard(edit self, jobs: [JobId]) {
 
 fn Host.serve(edit self, call: Call, caller: HostId) {
   claim @home.follows(old @home, call)
+  claim if @home.owes_answer(call) { has_answer(@outbox, caller, call) }
+  claim @has_passed_on(call, old self, @outbox) by { cases (old @home).is_due(call) }
 
   match @home.serve(call, @now) {
     :answered(answer) => {
       @parked.retain(parked => parked.call.job != call.job or parked.call.number != call.number)
+      prove if (old @home).is_due(call) { @parked == others_waiting(old @parked, call.job) }
       woken = if call.request is :send(pipe, _) {
         wake_reader(edit @home, edit @parked, pipe, @now)
       } else {
@@ -272,7 +346,7 @@ fn wake_reader(
   pipe: Text,
   now: Millis,
 ) -> (Parked, Answer)? {
-  proved require has_no_job_twice(queue)
+  proved require queue.all_distinct(parked => parked.call.job)
   proved require every parked in queue {
     own.must_wait(parked.call)
       or (own.is_due(parked.call)
@@ -280,18 +354,21 @@ fn wake_reader(
         and own.in_pipe(pipe).size == 1)
   }
 
-  claim has_no_job_twice(queue) and every parked in queue { own.must_wait(parked.call) }
+  claim queue.all_distinct(parked => parked.call.job)
+    and every parked in queue { own.must_wait(parked.call) }
   claim identical(own.files, old own.files)
-  claim if result is some((reader, answer)) {
-    (old queue).has(reader)
-      and not (old own).must_wait(reader.call)
+  claim if (old queue).first_where(parked => parked.call.request == :receive(pipe)) is some(first)
+      and (old own).in_pipe(pipe).first() is some(line) {
+    result is some((reader, answer))
+      and reader == first
+      and answer == :line(line)
       and own.has_answered(reader.call.job, reader.call.number, answer)
-      and every other: JobId {
-        other == reader.call.job
-          or identical(own.deputies.get(other), (old own.deputies).get(other))
+      and own.differs_only_in(old own, reader.call.job, reader.call.job)
+      and every name: Text {
+        own.in_pipe(name) == pipe_after(:receive(pipe), name, (old own).in_pipe(name))
       }
   } else {
-    identical(own, old own)
+    result is none and identical(own, old own)
   }
 
   index = try queue.find_where(parked => parked.call.request == :receive(pipe))
@@ -301,6 +378,9 @@ fn wake_reader(
 
 // A reader that's here won't ask again, so its answer mustn't go to a host that it has left.
 fn Host.answer_reader(edit self, reader: Parked, answer: Answer) {
+  proved require @home.stands_by(reader.call.job, reader.call.number, answer)
+  claim @outbox.has(@answer_for(reader, answer))
+
   is_here = @find_resident(reader.call.job) is not none
   to = if is_here { @id } else { reader.caller }
   @send(to, :answer(reader.call.job, reader.call.number, answer))
