@@ -66,9 +66,9 @@ a half hours take about four seconds.
 
 ## How the hosts behave
 
-- **Relaying** (src/home.stet, src/host.stet). A job numbers its calls, and repeats each until it's
-  answered, from wherever it is by then. Its deputy performs only the next number. At home nothing
-  is lost, so a job asks just once, and a pipe's line goes straight to a reader that's there.
+- **Relaying** (src/home.stet, src/relaying.stet). A job numbers its calls, and repeats each until
+  it's answered, from wherever it is by then. Its deputy performs only the next number. At home
+  nothing is lost, so a job asks just once, and a pipe's line goes straight to a reader that's there.
 - **Choosing** (src/placement.stet, src/balancing.stet). A host adds up the time that a job would
   have saved on each peer, for as long as that peer has looked better, and expects as much again.
   Once that exceeds the cost of the transfer, it offers the job, and the peer checks the estimate

@@ -1,0 +1,169 @@
+// Acts for the jobs whose home this is: answers their calls, queues their readers and stops them.
+part of host
+
+// A call that's waiting for a pipe, and the host that its latest copy came from. Copies can arrive
+// out of order, so the job may have left that host.
+type Parked { call: Call, caller: HostId }
+
+// The pipe that one of this home's jobs is waiting for.
+pub fn Host.awaited_pipe(self, job: JobId) -> Text? {
+  parked = try @parked.first_where(parked => parked.call.job == job)
+  if parked.call.request is :receive(pipe) { pipe } else { none }
+}
+
+// True if each of this home's jobs has ended, or is waiting for a pipe.
+pub fn Host.has_nothing_to_expect(self) -> Bool {
+  claim result == every job, deputy in @home.deputies {
+    deputy.status is not :running or @parked.any(parked => parked.call.job == job)
+  }
+
+  spec running = @home.deputies.entry_list().filter(each => each.value.status is :running)
+  proof pigeonhole(@parked, parked => parked.call.job, running.map(each => each.key))
+  prove if running.all(each => @parked.any(parked => parked.call.job == each.key)) {
+    running.size <= @parked.size
+  } by {
+    pigeonhole(running, each => each.key, @parked.map(parked => parked.call.job))
+  }
+
+  @home.deputies.count((_, deputy) => deputy.status is :running) == @parked.size
+}
+
+fn Host.serve(edit self, call: Call, caller: HostId) {
+  claim @home.follows(old @home, call)
+  claim if @home.owes_answer(call) { has_answer(@outbox, caller, call) }
+  claim @has_passed_on(call, old self, @outbox) by { cases (old @home).is_due(call) }
+
+  match @home.serve(call, @now) {
+    :answered(answer) => {
+      @parked.retain(parked => parked.call.job != call.job or parked.call.number != call.number)
+      prove if (old @home).is_due(call) { @parked == others_waiting(old @parked, call.job) }
+      woken = if call.request is :send(pipe, _) {
+        wake_reader(edit @home, edit @parked, pipe, @now)
+      } else {
+        none
+      }
+
+      @send(caller, :answer(call.job, call.number, answer))
+      if woken is some((reader, line)) { @answer_reader(reader, line) }
+    }
+    :waiting => @park(call, caller)
+    :ignored => {}
+  }
+}
+
+// A call that's repeated keeps its place in the line, but it may now come from another host.
+fn Host.park(edit self, call: Call, caller: HostId) {
+  proved require @home.must_wait(call)
+
+  if edit @parked.first_where(parked => parked.call.job == call.job) is some(parked) {
+    parked.caller = caller
+  } else {
+    @parked.push(Parked { call, caller })
+  }
+}
+
+// The job that has waited longest gets the message. This can't be a method, since Host's claims
+// don't hold until it returns.
+fn wake_reader(
+  edit own: Home,
+  edit queue: List<Parked>,
+  pipe: Text,
+  now: Millis,
+) -> (Parked, Answer)? {
+  proved require queue.all_distinct(parked => parked.call.job)
+  proved require every parked in queue {
+    own.must_wait(parked.call)
+      or (own.is_due(parked.call)
+        and parked.call.request == :receive(pipe)
+        and own.in_pipe(pipe).size == 1)
+  }
+
+  claim queue.all_distinct(parked => parked.call.job)
+    and every parked in queue { own.must_wait(parked.call) }
+  claim identical(own.files, old own.files)
+  claim if (old queue).first_where(parked => parked.call.request == :receive(pipe)) is some(first)
+      and (old own).in_pipe(pipe).first() is some(line) {
+    result is some((reader, answer))
+      and reader == first
+      and answer == :line(line)
+      and own.has_answered(reader.call.job, reader.call.number, answer)
+      and own.differs_only_in(old own, reader.call.job, reader.call.job)
+      and every name: Text {
+        own.in_pipe(name) == pipe_after(:receive(pipe), name, (old own).in_pipe(name))
+      }
+  } else {
+    result is none and identical(own, old own)
+  }
+
+  index = try queue.find_where(parked => parked.call.request == :receive(pipe))
+  :answered(answer) = own.serve(queue[index].call, now) else return none  // The send was a repeat.
+  (queue.remove(index), answer)
+}
+
+// A reader that's here won't ask again, so its answer mustn't go to a host that it has left.
+fn Host.answer_reader(edit self, reader: Parked, answer: Answer) {
+  proved require @home.stands_by(reader.call.job, reader.call.number, answer)
+  claim @outbox.has(@answer_for(reader, answer))
+
+  is_here = @find_resident(reader.call.job) is not none
+  to = if is_here { @id } else { reader.caller }
+  @send(to, :answer(reader.call.job, reader.call.number, answer))
+}
+
+// The deputy shuts the job out at once. The process may run on for a while, but to no effect.
+fn Host.stop(edit self, job: JobId) {
+  claim if (old @home).is_running(job) { @home.is_stopped(job) }
+
+  // A job that has finished may still be waiting to hear so.
+  if not @home.is_running(job) { return }
+  @home.stop(job, @now)
+  @parked.retain(parked => parked.call.job != job)
+  @announce_stops()
+}
+
+// Home can't know where a process is, and it may even be on its way back. So it tells every host,
+// and does so again at each review.
+fn Host.announce_stops(edit self) {
+  jobs = @home.deputies.keys().filter(job => @home.is_stopped(job))
+  if jobs.is_empty() { return }
+  @discard(jobs)
+  @broadcast(:stopped(jobs))
+}
+
+spec fn has_answer(packets: [Packet<Message>], to: HostId, call: Call) -> Bool {
+  any packet in packets {
+    packet.to == to
+      and packet.message is :answer(job, number, _)
+      and job == call.job
+      and number == call.number
+  }
+}
+
+// A line that's sent goes to the reader that has waited longest, and if that's running here, it's
+// answered here. No other job's deputy is touched.
+spec fn Host.has_passed_on(self, call: Call, before: Host, packets: [Packet<Message>]) -> Bool {
+  if before.home.is_due(call)
+      and call.request is :send(pipe, line)
+      and others_waiting(before.parked, call.job)
+          .first_where(parked => parked.call.request == :receive(pipe))
+        is some(reader) {
+    packets.has(before.answer_for(reader, :line(line)))
+      and @home.differs_only_in(before.home, call.job, reader.call.job)
+      and every name: Text { @home.in_pipe(name) == before.home.in_pipe(name) }
+  } else {
+    @home.differs_only_in(before.home, call.job, call.job)
+      and (not before.home.is_due(call) or every name: Text {
+        @home.in_pipe(name) == pipe_after(call.request, name, before.home.in_pipe(name))
+      })
+  }
+}
+
+spec fn Host.answer_for(self, reader: Parked, answer: Answer) -> Packet<Message> {
+  is_here = @residents.any(resident => resident.process.job == reader.call.job)
+  message = Message.answer(reader.call.job, reader.call.number, answer)
+  Packet { from: @id, to: if is_here { @id } else { reader.caller }, message }
+}
+
+spec fn others_waiting(queue: [Parked], job: JobId) -> [Parked] {
+  queue.filter(parked => parked.call.job != job)
+}
