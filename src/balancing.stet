@@ -110,6 +110,10 @@ fn Host.reserve(edit self, job: JobId, memory: Megabytes) {
 }
 
 fn Host.weigh(self, resident: Resident, here: Site, peer: HostId, report: Report) -> Move? {
+  claim if here.host == @id and result is some(move) {
+    @justifies(move, resident.process) and move.to == peer
+  }
+
   there = @site(peer, report, resident.process.job, resident.process.home)
   prospect = resident.prospect(resident.habits.forecast(peer))
   placement.weigh(prospect, here, there, @wiring.between(@id, peer))

@@ -58,6 +58,7 @@ pub type Host {
   claim every parked in @parked { @home.must_wait(parked.call) }
   claim @parked.all_distinct(parked => parked.call.job)
 
+  claim every leaving in @leaving { @has_approved(leaving.image) }
   claim every packet in @outbox { @may_send(packet) }
 
   // A packet isn't taken back.
@@ -82,6 +83,9 @@ pub type Host {
 spec fn Host.may_send(self, packet: Packet<Message>) -> Bool {
   packet.from == @id and match packet.message {
     :answer(job, number, answer) => @home.stands_by(job, number, answer)
+    :image(image) => @has_approved(image)
+      and packet.to == image.move.to
+      and packet.megabytes == image.process.memory
     else => true
   }
 }
@@ -114,7 +118,12 @@ pub fn Host.handle(edit self, now: Millis, take event: Event) -> List<Packet<Mes
     has_answer(result, from, call)
   }
 
-  claim if old event is :message(_, :call(call)) { @has_passed_on(call, old self, result) }
+  // A line that's sent goes to the reader that has waited longest, or else stays in its pipe.
+  claim if old event is :message(_, :call(call)) {
+    changes_pipes(call, (old self).reader_for(call), old @home, @home)
+  }
+
+  claim if old event is :message(_, :call(call)) { (old self).is_passed_on(call, result) }
 
   @compute_until(now)
   match take event {
@@ -167,6 +176,9 @@ fn Host.broadcast(edit self, message: Message) {
 fn Host.receive(edit self, from: HostId, take message: Message) {
   claim if old message is :call(call) {
     @home.follows(old @home, call)
+      and changes_pipes(call, (old self).reader_for(call), old @home, @home)
+      and (old self).is_passed_on(call, @outbox)
+      and (not @home.owes_answer(call) or has_answer(@outbox, from, call))
   } else {
     identical(@home, old @home)
   }
@@ -193,6 +205,9 @@ fn Host.work_rate(self) -> Work {
 }
 
 fn Host.compute_until(edit self, now: Millis) {
+  claim @residents.map(resident => resident.process.job)
+    == (old @residents).map(resident => resident.process.job)
+
   elapsed = now - @now
   if elapsed == 0 { return }
   share = @work_rate() * elapsed

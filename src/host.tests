@@ -49,7 +49,8 @@ test "a pipe's readers are answered in the order that they began to wait" {
 fn Host.force_move(edit self, job: JobId, to: HostId) {
   slow = Site { host: @id, machine: Machine { speed: 1 }, others: Load {}, home_link: Link {} }
   fast = Site { ..slow, host: to, machine: Machine {} }
-  prospect = Prospect { job, memory: 10, forecast: Activity { work: 1000 * work_per_ms } }
+  memory = @residents[@find_resident(job) else panic("it's here")].process.memory
+  prospect = Prospect { job, memory, forecast: Activity { work: 1000 * work_per_ms } }
   @depart(placement.weigh(prospect, slow, fast, Link {}) else panic("it's worth moving"))
 }
 

@@ -21,6 +21,11 @@ pub fn Link.least_delay(self, megabytes: Size) -> Millis {
   handling_ms + @latency + (megabytes * 1000).ceil_div(@bandwidth)
 }
 
+// True if the link could deliver this much in that time.
+pub spec fn Link.can_carry(self, megabytes: Int, time: Int) -> Bool {
+  time > @latency and (time - @latency) * @bandwidth >= megabytes * 1000
+}
+
 // How long to wait for a reply before the message, or the reply, must have been lost.
 pub fn Link.timeout(self, megabytes: Size) -> Millis {
   @least_delay(megabytes) + @least_delay(0) + 2 * @jitter + 1

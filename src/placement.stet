@@ -43,6 +43,8 @@ pub fn weigh(prospect: Prospect, here: Site, there: Site, link: Link) -> Move? {
       and move.cost == transfer_time(link, prospect.memory)
   }
 
+  claim if result is some(move) { link.can_carry(prospect.memory, move.cost) }
+
   // No job goes to a host where it would neither compute faster nor reach home sooner.
   claim if result is not none {
     there.work_rate(prospect.memory) > here.work_rate(prospect.memory)
@@ -77,7 +79,7 @@ fn call_time(link: Link) -> Millis {
 // The average time for which a moving job is frozen. A lost image has to be sent again whole.
 fn transfer_time(link: Link, memory: Megabytes) -> Millis {
   // No estimate is less than the link needs to carry the job once.
-  claim result > link.latency and (result - link.latency) * link.bandwidth >= memory * 1000
+  claim link.can_carry(memory, result)
 
   link.least_delay(memory) + link.jitter / 2 + link.timeout(memory) * link.loss / (100 - link.loss)
 }

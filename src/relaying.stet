@@ -31,7 +31,8 @@ pub fn Host.has_nothing_to_expect(self) -> Bool {
 fn Host.serve(edit self, call: Call, caller: HostId) {
   claim @home.follows(old @home, call)
   claim if @home.owes_answer(call) { has_answer(@outbox, caller, call) }
-  claim @has_passed_on(call, old self, @outbox) by { cases (old @home).is_due(call) }
+  claim changes_pipes(call, (old self).reader_for(call), old @home, @home)
+  claim (old self).is_passed_on(call, @outbox)
 
   match @home.serve(call, @now) {
     :answered(answer) => {
@@ -44,6 +45,7 @@ fn Host.serve(edit self, call: Call, caller: HostId) {
       }
 
       @send(caller, :answer(call.job, call.number, answer))
+      prove has_answer(@outbox, caller, call)  // This makes the proof much quicker.
       if woken is some((reader, line)) { @answer_reader(reader, line) }
     }
     :waiting => @park(call, caller)
@@ -86,6 +88,7 @@ fn wake_reader(
     result is some((reader, answer))
       and reader == first
       and answer == :line(line)
+      and own.is_running(reader.call.job)
       and own.has_answered(reader.call.job, reader.call.number, answer)
       and own.differs_only_in(old own, reader.call.job, reader.call.job)
       and every name: Text {
@@ -103,7 +106,7 @@ fn wake_reader(
 // A reader that's here won't ask again, so its answer mustn't go to a host that it has left.
 fn Host.answer_reader(edit self, reader: Parked, answer: Answer) {
   proved require @home.stands_by(reader.call.job, reader.call.number, answer)
-  claim @outbox.has(@answer_for(reader, answer))
+  claim @outbox == old @outbox + [@answer_for(reader, answer)]
 
   is_here = @find_resident(reader.call.job) is not none
   to = if is_here { @id } else { reader.caller }
@@ -139,25 +142,35 @@ spec fn has_answer(packets: [Packet<Message>], to: HostId, call: Call) -> Bool {
   }
 }
 
-// A line that's sent goes to the reader that has waited longest, and if that's running here, it's
-// answered here. No other job's deputy is touched.
-spec fn Host.has_passed_on(self, call: Call, before: Host, packets: [Packet<Message>]) -> Bool {
-  if before.home.is_due(call)
-      and call.request is :send(pipe, line)
-      and others_waiting(before.parked, call.job)
-          .first_where(parked => parked.call.request == :receive(pipe))
-        is some(reader) {
-    packets.has(before.answer_for(reader, :line(line)))
-      and @home.differs_only_in(before.home, call.job, reader.call.job)
-      and every name: Text { @home.in_pipe(name) == before.home.in_pipe(name) }
+// If the call is a `send` that's due, this is the reader that has waited longest for its pipe.
+spec fn Host.reader_for(self, call: Call) -> Parked? {
+  if not @home.is_due(call) { return none }
+  :send(pipe, _) = call.request else return none
+  others_waiting(@parked, call.job).first_where(parked => parked.call.request == :receive(pipe))
+}
+
+// What a call does to the pipes, and to other jobs. A line that a reader takes isn't also kept.
+spec fn changes_pipes(call: Call, reader: Parked?, before: Home, after: Home) -> Bool {
+  if reader is some(woken) {
+    after.differs_only_in(before, call.job, woken.call.job)
+      and after.owes_answer(woken.call)
+      and every name: Text { after.in_pipe(name) == before.in_pipe(name) }
   } else {
-    @home.differs_only_in(before.home, call.job, call.job)
-      and (not before.home.is_due(call) or every name: Text {
-        @home.in_pipe(name) == pipe_after(call.request, name, before.home.in_pipe(name))
+    after.differs_only_in(before, call.job, call.job)
+      and (not before.is_due(call) or every name: Text {
+        after.in_pipe(name) == pipe_after(call.request, name, before.in_pipe(name))
       })
   }
 }
 
+// True if the packets give the call's line to its reader, if it has one.
+spec fn Host.is_passed_on(self, call: Call, packets: [Packet<Message>]) -> Bool {
+  :send(_, line) = call.request else return true
+  reader = @reader_for(call) else return true
+  packets.has(@answer_for(reader, :line(line)))
+}
+
+// A reader that's running here is answered here.
 spec fn Host.answer_for(self, reader: Parked, answer: Answer) -> Packet<Message> {
   is_here = @residents.any(resident => resident.process.job == reader.call.job)
   message = Message.answer(reader.call.job, reader.call.number, answer)

@@ -112,6 +112,14 @@ test "a job leaves a machine that it has outgrown" {
   expect run_text(club + "job j home a\ngrow 300MB\ncompute 20s\nend").route(first) == [1]
 }
 
+test "a move costs what its own link needs to carry the job as it has grown" {
+  (first_host, second_host) = each(("a", "b"), ("b", "a"))
+  club = far_and_fast + "link {first_host} {second_host} latency 7ms bandwidth 50MB/s\n"
+  simulation = run_text(club + "job j home a memory 10MB\ncompute 1ms\ngrow 90MB\ncompute 1m\nend")
+  [leg] = simulation.travels(first) else panic("it moves once")
+  expect leg.move.cost == 1 + 7 + 2000 and leg.arrived == leg.left + leg.move.cost
+}
+
 test "a machine that's cut off is passed over for one that can be reached" {
   club = far_and_fast + "host c speed 200%\noutage a b from 1s to 1h\n"
 

@@ -14,7 +14,25 @@ type Leaving { image: Image, send_at: Millis }
 
 fn Image.trip(self) -> Trip { Trip { job: @process.job, number: @number } }
 
+// True if the move was weighed for this process as it is now, and for the link that it will take.
+spec fn Host.justifies(self, move: Move, process: Process) -> Bool {
+  move.job == process.job
+    and move.from == @id
+    and move.saving > move.cost
+    and @wiring.between(@id, move.to).can_carry(process.memory, move.cost)
+}
+
+// True if the image's move is justified, and is the one that the report will show.
+spec fn Host.has_approved(self, image: Image) -> Bool {
+  @justifies(image.move, image.process) and any departure in @departures {
+    departure.trip == image.trip() and departure.move == image.move
+  }
+}
+
 fn Host.depart(edit self, move: Move) {
+  proved require @find_resident(move.job) is some(index)
+    and @justifies(move, @residents[index].process)
+
   index = @find_resident(move.job) else panic("a move is for a job that's here")
   resident = @residents.remove(index)
   image = Image { process: resident.process, move, number: resident.moves + 1 }
