@@ -1,6 +1,6 @@
 // The rules that each workstation follows. A host knows only its own state and the events that it's
 // given, and all that it can do is send packets.
-part balancing, relaying, transfers
+part balancing, custody, relaying, transfers
 
 import ./habits { Habits }
 import ./home { Answer, Call, Files, Home, pipe_after }
@@ -61,6 +61,13 @@ pub type Host {
   claim every leaving in @leaving { @has_approved(leaving.image) }
   claim every packet in @outbox { @may_send(packet) }
 
+  // Only a message or a stop makes a host give up a process, or take it past a call.
+  claim every method except [handle, receive, take_answer, discard] {
+    every progress: Progress {
+      if (old self).holds(progress) { @holds(progress) or @home.is_stopped(progress.job) }
+    }
+  }
+
   // A packet isn't taken back.
   claim every method except [handle] { (old @outbox).is_prefix_of(@outbox) }
 
@@ -86,6 +93,8 @@ spec fn Host.may_send(self, packet: Packet<Message>) -> Bool {
     :image(image) => @has_approved(image)
       and packet.to == image.move.to
       and packet.megabytes == image.process.memory
+    :arrived(trip) => @arrivals.has(trip)
+    :stopped(jobs) => every job in jobs { @home.is_stopped(job) }
     else => true
   }
 }
@@ -124,6 +133,22 @@ pub fn Host.handle(edit self, now: Millis, take event: Event) -> List<Packet<Mes
   }
 
   claim if old event is :message(_, :call(call)) { (old self).is_passed_on(call, result) }
+
+  // A process is kept, and goes past no call, until it's answered, stopped or known to have
+  // arrived.
+  claim every progress: Progress {
+    if (old self).holds(progress) {
+      @holds(progress)
+        or @home.is_stopped(progress.job)
+        or (old event is :message(_, message) and message.releases(progress))
+    }
+  }
+
+  claim match old event {
+    :message(_, message) => @has_taken_in(message, old @arrivals)
+    :start(process) => @holds(progress_of(process, 0)) and identical(@arrivals, old @arrivals)
+    :stop(_) | :alarm => identical(@arrivals, old @arrivals)
+  }
 
   @compute_until(now)
   match take event {
@@ -168,7 +193,8 @@ fn Host.send(edit self, to: HostId, take message: Message) {
 }
 
 fn Host.broadcast(edit self, message: Message) {
-  proved require message is :report(_) | :stopped(_)
+  proved require message is :report(_)
+    or (message is :stopped(jobs) and every job in jobs { @home.is_stopped(job) })
 
   for to in @peers { @outbox.push(Packet { from: @id, to, message }) }
 }
@@ -182,6 +208,12 @@ fn Host.receive(edit self, from: HostId, take message: Message) {
   } else {
     identical(@home, old @home)
   }
+
+  claim every progress: Progress {
+    if (old self).holds(progress) { @holds(progress) or (old message).releases(progress) }
+  }
+
+  claim @has_taken_in(old message, old @arrivals)
 
   match take message {
     :call(call) => @serve(call, from)
@@ -238,6 +270,16 @@ fn Host.find_resident(self, job: JobId) -> Int? {
 }
 
 fn Host.take_answer(edit self, job: JobId, number: Size, answer: Answer) {
+  // Only the answer to its `exit` ends a process.
+  claim every resident in old @residents {
+    progress = progress_of(resident.process, resident.moves)
+    @holds(progress)
+      or (progress.job == job
+        and progress.calls_answered == number
+        and (resident.process.state is :calling(:exit)
+          or @holds(Progress { ..progress, calls_answered: number + 1 })))
+  }
+
   index = @find_resident(job) else return
   edit resident = @residents[index]
   if not resident.process.take_answer(number, answer) { return }
@@ -247,6 +289,10 @@ fn Host.take_answer(edit self, job: JobId, number: Size, answer: Answer) {
 }
 
 fn Host.discard(edit self, jobs: [JobId]) {
+  claim every progress: Progress {
+    if (old self).holds(progress) { @holds(progress) != jobs.has(progress.job) }
+  }
+
   @residents.retain(resident => not jobs.has(resident.process.job))
   @leaving.retain(leaving => not jobs.has(leaving.image.process.job))
   @expected.retain(reservation => not jobs.has(reservation.job))

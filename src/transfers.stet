@@ -7,7 +7,7 @@ part of host
 // A job's moves are numbered from 1.
 pub data Trip { job: JobId, number: Size }
 
-pub data Image { process: Process, move: Move, number: Size }
+pub data Image { process: Process, move: Move, number: Size } where number >= 1
 pub data Departure { at: Millis, move: Move, trip: Trip }
 
 type Leaving { image: Image, send_at: Millis }
@@ -57,12 +57,16 @@ fn Host.admit(edit self, image: Image) {
     identical(@residents, old @residents)
   } else {
     @residents.size == (old @residents).size + 1
+      and @residents.last() is some(resident)
+      and identical(resident.process, image.process)
   }
 
   trip = image.trip()
+  if not @arrivals.has(trip) {
+    @arrivals[trip] = @now
+    @expected.retain(reservation => reservation.job != trip.job)
+    @residents.push(Resident { process: image.process, moves: image.number })
+  }
+
   @send(image.move.from, :arrived(trip))
-  if @arrivals.has(trip) { return }
-  @arrivals[trip] = @now
-  @expected.retain(reservation => reservation.job != trip.job)
-  @residents.push(Resident { process: image.process, moves: image.number })
 }

@@ -1,0 +1,38 @@
+// Terms for the claims that a host never loses a process, and never has one that it has passed on.
+part of host
+
+// How far a process has got.
+data Progress { job: JobId, moves: Int, calls_answered: Int }
+
+spec fn progress_of(process: Process, moves: Size) -> Progress {
+  Progress { job: process.job, moves, calls_answered: process.calls_answered }
+}
+
+// True if such a process is running here, or is frozen here while its image is sent.
+spec fn Host.holds(self, progress: Progress) -> Bool {
+  (any resident in @residents { progress_of(resident.process, resident.moves) == progress })
+    or any leaving in @leaving {
+      progress_of(leaving.image.process, leaving.image.number - 1) == progress
+    }
+}
+
+// Only an image is recorded as an arrival, and its first copy leaves this host holding the process.
+spec fn Host.has_taken_in(self, message: Message, arrived_before: Map<Trip, Millis>) -> Bool {
+  :image(image) = message else return identical(@arrivals, arrived_before)
+  (arrived_before.has(image.trip())
+      or @holds(progress_of(image.process, image.number))
+      or @home.is_stopped(image.process.job))
+    and every trip: Trip {
+      @arrivals.has(trip) == (arrived_before.has(trip) or trip == image.trip())
+    }
+}
+
+// True if the message lets a host stop holding a process at this point.
+spec fn Message.releases(self, progress: Progress) -> Bool {
+  match self {
+    :answer(job, number, _) => job == progress.job and number == progress.calls_answered
+    :arrived(trip) => trip.job == progress.job and trip.number == progress.moves + 1
+    :stopped(jobs) => jobs.has(progress.job)
+    else => false
+  }
+}
