@@ -36,3 +36,13 @@ spec fn Message.releases(self, progress: Progress) -> Bool {
     else => false
   }
 }
+
+// True if the job came here on that move. Move 0 is its start at home.
+spec fn Host.has_received(self, job: JobId, moves: Int) -> Bool {
+  if moves == 0 { return @home.deputies.has(job) }
+  Size.of(moves) is some(number) and @arrivals.has(Trip { job, number })
+}
+
+spec fn Host.has_sent(self, job: JobId, moves: Int) -> Bool {
+  any departure in @departures { departure.trip.job == job and departure.trip.number == moves }
+}

@@ -1,6 +1,6 @@
 // The rules that each workstation follows. A host knows only its own state and the events that it's
 // given, and all that it can do is send packets.
-part balancing, custody, relaying, transfers
+part balancing, custody, one_copy, relaying, transfers
 
 import ./habits { Habits }
 import ./home { Answer, Call, Files, Home, pipe_after }
@@ -58,6 +58,18 @@ pub type Host {
   claim every parked in @parked { @home.must_wait(parked.call) }
   claim @parked.all_distinct(parked => parked.call.job)
 
+  // Each process that comes here runs as one copy, and is passed on at most once.
+  claim every resident in @residents {
+    @has_received(resident.process.job, resident.moves)
+      and not @has_sent(resident.process.job, resident.moves + 1)
+  }
+  claim @residents.all_distinct(resident => (resident.process.job, resident.moves))
+  claim every departure in @departures {
+    @has_received(departure.trip.job, departure.trip.number - 1)
+  }
+  claim @departures.all_distinct(departure => departure.trip)
+
+  // What's waiting to be sent is true, and each image's move is worth its cost.
   claim every leaving in @leaving { @has_approved(leaving.image) }
   claim every packet in @outbox { @may_send(packet) }
 
@@ -68,8 +80,14 @@ pub type Host {
     }
   }
 
-  // A packet isn't taken back.
+  // Neither a departure nor a packet is taken back.
+  claim every method { (old @departures).is_prefix_of(@departures) }
   claim every method except [handle] { (old @outbox).is_prefix_of(@outbox) }
+
+  // Only a start adds a deputy.
+  claim every method except [handle] {
+    every job, _ in @home.deputies { (old @home).deputies.has(job) }
+  }
 
   // A call's number that's used up never comes round again.
   claim every method {
@@ -120,6 +138,7 @@ pub fn Host.handle(edit self, now: Millis, take event: Event) -> List<Packet<Mes
     identical(@home, old @home)
   }
 
+  // A host says nothing that's untrue, and sends no image unless its move is worth its cost.
   claim every packet in result { @may_send(packet) }
 
   // Each copy of a job's latest call is answered, once that has been performed.
@@ -134,8 +153,7 @@ pub fn Host.handle(edit self, now: Millis, take event: Event) -> List<Packet<Mes
 
   claim if old event is :message(_, :call(call)) { (old self).is_passed_on(call, result) }
 
-  // A process is kept, and goes past no call, until it's answered, stopped or known to have
-  // arrived.
+  // A process is kept at the same call until it's answered, stopped or known to have arrived.
   claim every progress: Progress {
     if (old self).holds(progress) {
       @holds(progress)
@@ -144,10 +162,15 @@ pub fn Host.handle(edit self, now: Millis, take event: Event) -> List<Packet<Mes
     }
   }
 
+  // A job comes here only by its start or its image, and is then taken in.
   claim match old event {
     :message(_, message) => @has_taken_in(message, old @arrivals)
     :start(process) => @holds(progress_of(process, 0)) and identical(@arrivals, old @arrivals)
     :stop(_) | :alarm => identical(@arrivals, old @arrivals)
+  }
+
+  claim every job, _ in @home.deputies {
+    (old @home).deputies.has(job) or (old event is :start(process) and process.job == job)
   }
 
   @compute_until(now)

@@ -31,7 +31,15 @@ pub fn new<T>(take wiring: Wiring, take outages: List<Outage>, seed: Int) -> Net
   Network { wiring, outages, rng: random.new(seed) }
 }
 
+pub spec fn Network.carries<T>(self, packet: Packet<T>) -> Bool {
+  any flight in @flights.items() { identical(flight.packet, packet) }
+}
+
 pub fn Network.send<T: Copy>(edit self, take packet: Packet<T>, now: Millis) {
+  claim every other: Packet<T> {
+    if @carries(other) { (old self).carries(other) or identical(other, old packet) }
+  }
+
   link = @wiring.between(packet.from, packet.to)
   if packet.from != packet.to { @traffic.sent += 1 }
   if @rng.below(100) < link.duplicates {
@@ -60,6 +68,12 @@ pub fn Network.next_arrival(self) -> Millis? { @flights.peek()?.arrival }
 
 // Returns the next packet that has arrived by `now`.
 pub fn Network.deliver(edit self, now: Millis) -> Packet<T>? {
+  // The network never makes up a packet, alters one or sends it to another host.
+  claim if result is some(packet) { (old self).carries(packet) }
+  claim every other: Packet<T> {
+    if @carries(other) { (old self).carries(other) }
+  }
+
   if try @next_arrival() > now { return none }
   flight = try @flights.pop(lands_first)
   flight.packet

@@ -1,8 +1,8 @@
 // Drives the hosts: it keeps the clock, starts and stops jobs, and carries packets over the
 // network.
 import ./home { Deputy }
-import ./host { Event, Host, Message }
-import ./network { Network }
+import ./host { Event, Host, Message, Slot, agree, has_one_copy, is_genuine, run_the_same_job }
+import ./network { Network, Packet }
 import ./placement { Move }
 import ./process { Process }
 import ./scenario { Scenario }
@@ -23,8 +23,27 @@ pub type Simulation {
   pub readonly now: Millis = 0,
   pub readonly hosts: List<Host>,
   pub readonly network: Network<Message>,
-  alarms: List<Millis?>,   // each host's `next_alarm`
-  actions: Deque<Action>,  // in order of time
+  alarms: List<Millis?>,           // each host's `next_alarm`
+  actions: Deque<Action>,          // in order of time
+  homes: ProofOnly<List<HostId>>,  // each job's home
+}
+  // Each event that a host has had, or is still to get, is one that could really come to it.
+  claim agree(@hosts, @homes)
+  claim every action in @actions.items() {
+    action.event is not :message(_, _) and is_genuine([], @homes, action.host, action.event)
+  }
+  claim every packet: Packet<Message> {
+    if @network.carries(packet) {
+      is_genuine(@hosts, @homes, packet.to, :message(packet.from, packet.message))
+    }
+  }
+
+// This holds for any scenario and at every step, whatever the network loses, delays or repeats.
+pub proof fn no_job_runs_in_two_places(simulation: Simulation, a: Slot, b: Slot) {
+  require run_the_same_job(simulation.hosts, a, b)
+  claim a == b
+
+  has_one_copy(simulation.hosts, simulation.homes, a, b)
 }
 
 pub fn Simulation.new(scenario: Scenario, policy: Policy, seed: Int) -> Simulation {
@@ -52,6 +71,7 @@ pub fn Simulation.new(scenario: Scenario, policy: Policy, seed: Int) -> Simulati
     hosts,
     network: network.new<Message>(scenario.wiring, scenario.outages, seed),
     actions: Deque.of(actions),
+    homes: proof_only(scenario.jobs.map(job => job.home)),
   }
 }
 
@@ -92,6 +112,8 @@ pub fn Simulation.step(edit self) {
 fn earliest(times: [Millis?]) -> Millis? { times.filter_map(time => time).min() }
 
 fn Simulation.handle(edit self, id: HostId, take event: Event) {
+  proved require is_genuine(@hosts, @homes, id, event)
+
   edit host = @hosts[Int(id)]
   for packet in host.handle(@now, event) { @network.send(packet, @now) }
   @alarms[Int(id)] = host.next_alarm()
