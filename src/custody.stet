@@ -37,6 +37,26 @@ spec fn Message.releases(self, progress: Progress) -> Bool {
   }
 }
 
+// True if the message brings a process here at this point, or takes one past the call before it.
+spec fn Message.brings(self, progress: Progress) -> Bool {
+  match self {
+    :answer(job, number, _) => job == progress.job and number + 1 == progress.calls_answered
+    :image(image) => progress == progress_of(image.process, image.number)
+    else => false
+  }
+}
+
+// True unless the packet speaks for a process, and says something other than that process does.
+spec fn Host.is_current(self, packet: Packet<Message>) -> Bool {
+  match packet.message {
+    :call(call) => any resident in @residents {
+      resident.process.open_call() == call and resident.process.home == packet.to
+    }
+    :image(image) => any leaving in @leaving { identical(leaving.image, image) }
+    else => true
+  }
+}
+
 // True if the job came here on that move. Move 0 is its start at home.
 spec fn Host.has_received(self, job: JobId, moves: Int) -> Bool {
   if moves == 0 { return @home.deputies.has(job) }

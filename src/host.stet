@@ -1,6 +1,6 @@
 // The rules that each workstation follows. A host knows only its own state and the events that it's
 // given, and all that it can do is send packets.
-part balancing, custody, one_copy, relaying, transfers
+part balancing, custody, relaying, transfers, whole_club
 
 import ./habits { Habits }
 import ./home { Answer, Call, Files, Home, pipe_after }
@@ -80,6 +80,20 @@ pub type Host {
     }
   }
 
+  // Only an event gives a host a process, or takes one further.
+  claim every method except [handle, receive, take_answer, admit] {
+    every progress: Progress {
+      if @holds(progress) { (old self).holds(progress) }
+    }
+  }
+
+  // Calls and images are sent last, when the event has had its effect on the processes.
+  claim every method except [handle, send_calls, send_images] {
+    every packet in @outbox {
+      (old @outbox).has(packet) or packet.message is not :call(_) | :image(_)
+    }
+  }
+
   // Neither a departure nor a packet is taken back.
   claim every method { (old @departures).is_prefix_of(@departures) }
   claim every method except [handle] { (old @outbox).is_prefix_of(@outbox) }
@@ -117,6 +131,8 @@ spec fn Host.may_send(self, packet: Packet<Message>) -> Bool {
   }
 }
 
+pub spec fn Host.is_between_events(self) -> Bool { @outbox.is_empty() }
+
 pub fn Host.new(id: HostId, machine: Machine, take wiring: Wiring, take files: Files) -> Host {
   Host { id, machine, wiring, home: Home(files) }
 }
@@ -124,6 +140,8 @@ pub fn Host.new(id: HostId, machine: Machine, take wiring: Wiring, take files: F
 // Returns the packets to send. The caller has to give the host an event by its `next_alarm`.
 pub fn Host.handle(edit self, now: Millis, take event: Event) -> List<Packet<Message>> {
   require now >= @now
+  proved require @is_between_events()
+  claim @is_between_events()
 
   // Only a call changes a file, and only when it's due. No call from a stopped job is ever due.
   claim match old event {
@@ -140,6 +158,9 @@ pub fn Host.handle(edit self, now: Millis, take event: Event) -> List<Packet<Mes
 
   // A host says nothing that's untrue, and sends no image unless its move is worth its cost.
   claim every packet in result { @may_send(packet) }
+
+  // A call is sent only for a process that's making it, and only to that job's home.
+  claim every packet in result { @is_current(packet) }
 
   // Each copy of a job's latest call is answered, once that has been performed.
   claim if old event is :message(from, :call(call)) and @home.owes_answer(call) {
@@ -167,6 +188,17 @@ pub fn Host.handle(edit self, now: Millis, take event: Event) -> List<Packet<Mes
     :message(_, message) => @has_taken_in(message, old @arrivals)
     :start(process) => @holds(progress_of(process, 0)) and identical(@arrivals, old @arrivals)
     :stop(_) | :alarm => identical(@arrivals, old @arrivals)
+  }
+
+  // No process appears, or gets further, unless the event accounts for it.
+  claim every progress: Progress {
+    if @holds(progress) and not (old self).holds(progress) {
+      match old event {
+        :message(_, message) => message.brings(progress)
+        :start(process) => progress == progress_of(process, 0)
+        :stop(_) | :alarm => false
+      }
+    }
   }
 
   claim every job, _ in @home.deputies {
@@ -211,6 +243,7 @@ pub fn Host.running_jobs(self) -> List<JobId> { @residents.map(resident => resid
 
 fn Host.send(edit self, to: HostId, take message: Message) {
   proved require @may_send(Packet { from: @id, to, message })
+  proved require message is not :call(_) | :image(_)
 
   @outbox.push(Packet { from: @id, to, message })
 }
@@ -234,6 +267,10 @@ fn Host.receive(edit self, from: HostId, take message: Message) {
 
   claim every progress: Progress {
     if (old self).holds(progress) { @holds(progress) or (old message).releases(progress) }
+  }
+
+  claim every progress: Progress {
+    if @holds(progress) { (old self).holds(progress) or (old message).brings(progress) }
   }
 
   claim @has_taken_in(old message, old @arrivals)
@@ -276,6 +313,10 @@ fn Host.compute_until(edit self, now: Millis) {
 // Sends each new call, and repeats those that are overdue, less often the longer they've waited.
 // A call at home is sent only once, since neither it nor its answer can be lost.
 fn Host.send_calls(edit self) {
+  claim every packet in @outbox {
+    (old @outbox).has(packet) or (packet.message is :call(_) and @is_current(packet))
+  }
+
   for edit resident in @residents {
     if resident.sent is some(sent) and not (sent.again is some(due) and due <= @now) { continue }
     call = resident.process.open_call() else continue

@@ -1,7 +1,10 @@
 // Drives the hosts: it keeps the clock, starts and stops jobs, and carries packets over the
 // network.
 import ./home { Deputy }
-import ./host { Event, Host, Message, Slot, agree, has_one_copy, is_genuine, run_the_same_job }
+import ./host {
+  Event, Host, Message, Slot, agree, has_one_copy, is_genuine, keeps_history, run_the_same_job,
+  skip_no_call,
+}
 import ./network { Network, Packet }
 import ./placement { Move }
 import ./process { Process }
@@ -27,6 +30,8 @@ pub type Simulation {
   actions: Deque<Action>,          // in order of time
   homes: ProofOnly<List<HostId>>,  // each job's home
 }
+  claim skip_no_call(@hosts)
+
   // Each event that a host has had, or is still to get, is one that could really come to it.
   claim agree(@hosts, @homes)
   claim every action in @actions.items() {
@@ -114,9 +119,15 @@ fn earliest(times: [Millis?]) -> Millis? { times.filter_map(time => time).min() 
 fn Simulation.handle(edit self, id: HostId, take event: Event) {
   proved require is_genuine(@hosts, @homes, id, event)
 
-  edit host = @hosts[Int(id)]
-  for packet in host.handle(@now, event) { @network.send(packet, @now) }
-  @alarms[Int(id)] = host.next_alarm()
+  packets = @hosts[Int(id)].handle(@now, event)
+  @alarms[Int(id)] = @hosts[Int(id)].next_alarm()
+  proof keeps_history(old @hosts, @hosts, Int(id))
+  prove skip_no_call(@hosts)
+  prove every packet in packets {
+    is_genuine(@hosts, @homes, packet.to, :message(packet.from, packet.message))
+  }
+
+  for packet in take packets { @network.send(packet, @now) }
 }
 
 pub fn Simulation.deputy(self, job: JobId) -> read Deputy {

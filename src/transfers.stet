@@ -41,6 +41,8 @@ fn Host.depart(edit self, move: Move) {
 }
 
 fn Host.send_images(edit self) {
+  claim every packet in @outbox { (old @outbox).has(packet) or @is_current(packet) }
+
   for edit leaving in @leaving {
     if leaving.send_at > @now { continue }
     to = leaving.image.move.to

@@ -1,7 +1,4 @@
-// Proves that no job runs in two places, from what each host claims of itself.
-//
-// A job starts on one host, and a host passes on each process that it receives at most once. So
-// only one host ever receives a job's nth move, and each host before it has given the job up.
+// Proves rules about all of the hosts together, from what each one claims of itself.
 part of host
 
 spec fn Host.has_sent_to(self, job: JobId, moves: Int, to: Int) -> Bool {
@@ -14,11 +11,19 @@ spec fn was_sent(hosts: [Host], trip: Trip, to: Int) -> Bool {
   any host in hosts { host.has_sent_to(trip.job, trip.number, to) }
 }
 
-// True if a job only starts at its home, and an image only comes to the host that it was sent to.
+// True if the job's deputy has performed its first `count` calls.
+spec fn were_performed(hosts: [Host], job: JobId, count: Int) -> Bool {
+  count == 0 or any host in hosts { host.home.next_call(job) is some(next) and count <= next }
+}
+
+// True if a job only starts at its home, an image only comes to the host that it was sent to, and
+// neither an image nor an answer is ahead of the job's deputy.
 pub spec fn is_genuine(hosts: [Host], homes: [HostId], at: HostId, event: Event) -> Bool {
   match event {
-    :start(process) => homes.get(Int(process.job)) == at
+    :start(process) => homes.get(Int(process.job)) == at and process.calls_answered == 0
     :message(_, :image(image)) => was_sent(hosts, image.trip(), Int(at))
+      and were_performed(hosts, image.process.job, image.process.calls_answered)
+    :message(_, :answer(job, number, _)) => were_performed(hosts, job, number + 1)
     else => true
   }
 }
@@ -28,8 +33,46 @@ pub spec fn agree(hosts: [Host], homes: [HostId]) -> Bool {
   every index, host in hosts {
     (every job, _ in host.home.deputies { homes.get(Int(job)) is some(at) and Int(at) == index })
       and every trip, _ in host.arrivals { was_sent(hosts, trip, index) }
+      and host.is_between_events()
   }
 }
+
+// True if no process, running or frozen, has gone past a call that its deputy hasn't performed.
+pub spec fn skip_no_call(hosts: [Host]) -> Bool {
+  every host in hosts {
+    every progress: Progress {
+      if host.holds(progress) { were_performed(hosts, progress.job, progress.calls_answered) }
+    }
+  }
+}
+
+// What one host does next can't make a trip unsent, or a call unperformed.
+pub proof fn keeps_history(before: [Host], after: [Host], at: Int) {
+  require 0 <= at < before.size
+    and at < after.size
+    and identical(after, before.with_item_at(at, after[at]))
+  require before[at].departures.is_prefix_of(after[at].departures)
+  require every job, deputy in before[at].home.deputies {
+    after[at].home.next_call(job) is some(next) and next >= deputy.next_call
+  }
+
+  claim every trip: Trip {
+    every to: Int {
+      if was_sent(before, trip, to) { was_sent(after, trip, to) }
+    }
+  }
+
+  claim every job: JobId {
+    every count: Int {
+      if were_performed(before, job, count) { were_performed(after, job, count) }
+    }
+  }
+}
+
+// No job runs in two places
+//
+// A job starts on one host, and a host passes on each process that it receives at most once. So
+// only one host ever receives a job's nth move, and each host before it has given the job up.
 
 // Returns the host that sent this one the job.
 spec fn sender(hosts: [Host], homes: [HostId], to: Int, job: JobId, moves: Int) -> Int {
