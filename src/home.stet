@@ -141,6 +141,12 @@ pub spec fn Home.differs_only_in(self, other: Home, a: JobId, b: JobId) -> Bool 
   }
 }
 
+pub spec fn Home.changes_only_deputy(self, job: JobId, before: Home) -> Bool {
+  identical(@files, before.files)
+    and identical(@pipes, before.pipes)
+    and @differs_only_in(before, job, job)
+}
+
 // True if a call is a `receive` that's due, from a pipe that's empty.
 pub spec fn Home.must_wait(self, call: Call) -> Bool {
   @is_due(call) and call.request is :receive(pipe) and @in_pipe(pipe).is_empty()

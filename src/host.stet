@@ -58,6 +58,9 @@ pub type Host {
   claim every parked in @parked { @home.must_wait(parked.call) }
   claim @parked.all_distinct(parked => parked.call.job)
 
+  // No reader loses its place in the line, and none jumps it.
+  claim every method { keeps_turns(old @parked, @parked, @home) }
+
   // Each process that comes here runs as one copy, and is passed on at most once.
   claim every resident in @residents {
     @has_received(resident.process.job, resident.moves)
@@ -146,7 +149,8 @@ pub fn Host.handle(edit self, now: Millis, take event: Event) -> List<Packet<Mes
   // Only a call changes a file, and only when it's due. No call from a stopped job is ever due.
   claim match old event {
     :message(_, :call(call)) => @home.follows(old @home, call)
-    :start(_) | :stop(_) => identical(@home.files, old @home.files)
+    :start(process) => @home.changes_only_deputy(process.job, old @home)
+    :stop(job) => @home.changes_only_deputy(job, old @home)
     :message(_, _) | :alarm => identical(@home, old @home)
   }
 
@@ -165,6 +169,10 @@ pub fn Host.handle(edit self, now: Millis, take event: Event) -> List<Packet<Mes
   // Each copy of a job's latest call is answered, once that has been performed.
   claim if old event is :message(from, :call(call)) and @home.owes_answer(call) {
     has_answer(result, from, call)
+  }
+
+  claim if old event is :message(_, :call(call)) and (old @home).must_wait(call) {
+    @is_waiting(call.job)
   }
 
   // A line that's sent goes to the reader that has waited longest, or else stays in its pipe.

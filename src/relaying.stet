@@ -13,9 +13,8 @@ pub fn Host.awaited_pipe(self, job: JobId) -> Text? {
 
 // True if each of this home's jobs has ended, or is waiting for a pipe.
 pub fn Host.has_nothing_to_expect(self) -> Bool {
-  claim result == every job, deputy in @home.deputies {
-    deputy.status is not :running or @parked.any(parked => parked.call.job == job)
-  }
+  claim result
+    == every job, deputy in @home.deputies { deputy.status is not :running or @is_waiting(job) }
 
   spec running = @home.deputies.entry_list().filter(each => each.value.status is :running)
   proof pigeonhole(@parked, parked => parked.call.job, running.map(each => each.key))
@@ -33,6 +32,7 @@ fn Host.serve(edit self, call: Call, caller: HostId) {
   claim if @home.owes_answer(call) { has_answer(@outbox, caller, call) }
   claim changes_pipes(call, (old self).reader_for(call), old @home, @home)
   claim (old self).is_passed_on(call, @outbox)
+  claim if (old @home).must_wait(call) { @is_waiting(call.job) }
 
   match @home.serve(call, @now) {
     :answered(answer) => {
@@ -44,6 +44,12 @@ fn Host.serve(edit self, call: Call, caller: HostId) {
         none
       }
 
+      proof stricter_filter_wins(
+        old @parked,
+        parked => parked.call.job != call.job or parked.call.number != call.number,
+        parked => @home.must_wait(parked.call),
+      )
+      prove @parked == (old @parked).filter(parked => @home.must_wait(parked.call))
       @send(caller, :answer(call.job, call.number, answer))
       prove has_answer(@outbox, caller, call)  // This makes the proof much quicker.
       if woken is some((reader, line)) { @answer_reader(reader, line) }
@@ -82,6 +88,7 @@ fn wake_reader(
 
   claim queue.all_distinct(parked => parked.call.job)
     and every parked in queue { own.must_wait(parked.call) }
+  claim queue == (old queue).filter(parked => own.must_wait(parked.call))
   claim identical(own.files, old own.files)
   claim if (old queue).first_where(parked => parked.call.request == :receive(pipe)) is some(first)
       and (old own).in_pipe(pipe).first() is some(line) {
@@ -116,6 +123,7 @@ fn Host.answer_reader(edit self, reader: Parked, answer: Answer) {
 // The deputy shuts the job out at once. The process may run on for a while, but to no effect.
 fn Host.stop(edit self, job: JobId) {
   claim if (old @home).is_running(job) { @home.is_stopped(job) }
+  claim @home.differs_only_in(old @home, job, job)
 
   // A job that has finished may still be waiting to hear so.
   if not @home.is_running(job) { return }
@@ -131,6 +139,15 @@ fn Host.announce_stops(edit self) {
   if jobs.is_empty() { return }
   @discard(jobs)
   @broadcast(:stopped(jobs))
+}
+
+spec fn Host.is_waiting(self, job: JobId) -> Bool { @parked.any(parked => parked.call.job == job) }
+
+spec fn calls_of(queue: [Parked]) -> [Call] { queue.map(parked => parked.call) }
+
+// True if the readers from `before` that still have to wait are at the front of `after`, in order.
+spec fn keeps_turns(before: [Parked], after: [Parked], own: Home) -> Bool {
+  calls_of(before.filter(parked => own.must_wait(parked.call))).is_prefix_of(calls_of(after))
 }
 
 spec fn has_answer(packets: [Packet<Message>], to: HostId, call: Call) -> Bool {
@@ -179,4 +196,16 @@ spec fn Host.answer_for(self, reader: Parked, answer: Answer) -> Packet<Message>
 
 spec fn others_waiting(queue: [Parked], job: JobId) -> [Parked] {
   queue.filter(parked => parked.call.job != job)
+}
+
+// A filter does nothing if a stricter one follows it.
+proof fn stricter_filter_wins(
+  queue: [Parked],
+  loose: fn(Parked) -> Bool,
+  strict: fn(Parked) -> Bool,
+) {
+  require every parked in queue { loose(parked) or not strict(parked) }
+  claim queue.filter(loose).filter(strict) == queue.filter(strict)
+
+  if queue.size > 0 { stricter_filter_wins(queue[..queue.size - 1], loose, strict) }
 }
