@@ -224,6 +224,9 @@ pub fn Host.handle(edit self, now: Millis, take event: Event) -> List<Packet<Mes
     :alarm => {}
   }
 
+  // This step makes the proof quicker, since what follows only adds to the outbox.
+  prove if old event is :message(_, :call(call)) { (old self).is_passed_on(call, @outbox) }
+
   if @next_review is some(due) and due <= now {
     @announce_stops()
     @review()
@@ -305,8 +308,7 @@ fn Host.work_rate(self) -> Work {
 }
 
 fn Host.compute_until(edit self, now: Millis) {
-  claim @residents.map(resident => resident.process.job)
-    == (old @residents).map(resident => resident.process.job)
+  claim @running_jobs() == (old self).running_jobs()
 
   elapsed = now - @now
   if elapsed == 0 { return }

@@ -189,7 +189,7 @@ spec fn Host.is_passed_on(self, call: Call, packets: [Packet<Message>]) -> Bool 
 
 // A reader that's running here is answered here.
 spec fn Host.answer_for(self, reader: Parked, answer: Answer) -> Packet<Message> {
-  is_here = @residents.any(resident => resident.process.job == reader.call.job)
+  is_here = @running_jobs().has(reader.call.job)
   message = Message.answer(reader.call.job, reader.call.number, answer)
   Packet { from: @id, to: if is_here { @id } else { reader.caller }, message }
 }

@@ -1,10 +1,7 @@
 // Drives the hosts: it keeps the clock, starts and stops jobs, and carries packets over the
 // network.
 import ./home { Deputy }
-import ./host {
-  Event, Host, Message, Slot, agree, has_one_copy, is_genuine, keeps_history, run_the_same_job,
-  skip_no_call,
-}
+import ./host { Event, Host, Message, Slot }
 import ./network { Network, Packet }
 import ./placement { Move }
 import ./process { Process }
@@ -30,25 +27,25 @@ pub type Simulation {
   actions: Deque<Action>,          // in order of time
   homes: ProofOnly<List<HostId>>,  // each job's home
 }
-  claim skip_no_call(@hosts)
+  claim host.skip_no_call(@hosts)
 
   // Each event that a host has had, or is still to get, is one that could really come to it.
-  claim agree(@hosts, @homes)
+  claim host.agree(@hosts, @homes)
   claim every action in @actions.items() {
-    action.event is not :message(_, _) and is_genuine([], @homes, action.host, action.event)
+    action.event is not :message(_, _) and host.is_genuine([], @homes, action.host, action.event)
   }
   claim every packet: Packet<Message> {
     if @network.carries(packet) {
-      is_genuine(@hosts, @homes, packet.to, :message(packet.from, packet.message))
+      host.is_genuine(@hosts, @homes, packet.to, :message(packet.from, packet.message))
     }
   }
 
 // This holds for any scenario and at every step, whatever the network loses, delays or repeats.
 pub proof fn no_job_runs_in_two_places(simulation: Simulation, a: Slot, b: Slot) {
-  require run_the_same_job(simulation.hosts, a, b)
+  require host.run_the_same_job(simulation.hosts, a, b)
   claim a == b
 
-  has_one_copy(simulation.hosts, simulation.homes, a, b)
+  host.has_one_copy(simulation.hosts, simulation.homes, a, b)
 }
 
 pub fn Simulation.new(scenario: Scenario, policy: Policy, seed: Int) -> Simulation {
@@ -117,14 +114,16 @@ pub fn Simulation.step(edit self) {
 fn earliest(times: [Millis?]) -> Millis? { times.filter_map(time => time).min() }
 
 fn Simulation.handle(edit self, id: HostId, take event: Event) {
-  proved require is_genuine(@hosts, @homes, id, event)
+  proved require host.is_genuine(@hosts, @homes, id, event)
 
   packets = @hosts[Int(id)].handle(@now, event)
   @alarms[Int(id)] = @hosts[Int(id)].next_alarm()
-  proof keeps_history(old @hosts, @hosts, Int(id))
-  prove skip_no_call(@hosts)
+  proof host.keeps_history(old @hosts, @hosts, Int(id))
+  prove host.skip_no_call(@hosts)
   prove every packet in packets {
-    is_genuine(@hosts, @homes, packet.to, :message(packet.from, packet.message))
+    host.is_genuine(@hosts, @homes, packet.to, :message(packet.from, packet.message))
+  } by {
+    host.sends_genuine(@hosts, @homes, Int(id), packet)
   }
 
   for packet in take packets { @network.send(packet, @now) }

@@ -69,6 +69,18 @@ pub proof fn keeps_history(before: [Host], after: [Host], at: Int) {
   }
 }
 
+// What a host may send is a genuine event for the host that it's sent to.
+pub proof fn sends_genuine(hosts: [Host], homes: [HostId], at: Int, packet: Packet<Message>) {
+  require 0 <= at < hosts.size and skip_no_call(hosts)
+  require hosts[at].may_send(packet) and hosts[at].is_current(packet)
+  claim is_genuine(hosts, homes, packet.to, :message(packet.from, packet.message))
+
+  if packet.message is :image(image) {
+    // The sender still holds the frozen process.
+    prove hosts[at].holds(progress_of(image.process, image.number - 1))
+  }
+}
+
 // No job runs in two places
 //
 // A job starts on one host, and a host passes on each process that it receives at most once. So
