@@ -160,6 +160,125 @@ test "a reader that has come home is answered there, despite a late call from wh
     == [(here, :answer(bob, 0, :done)), (here, :answer(ann, 0, :line("hi")))]
 }
 
+test "a stop ends the sending of the job's image" {
+  var host = idle_host()
+  host.start_job(0, ann, [:compute(work_per_ms)])
+  _ = host.push_out(ann, there)
+  _ = host.handle(1, :stop(ann))
+  expect host.next_alarm() is none
+}
+
+// Offers and reservations.
+
+const long_work = Step.compute(60_000 * work_per_ms)
+
+fn quiet_report() -> Report {
+  Report { machine: Machine { speed: 400 }, running: Load {}, expected: [] }
+}
+
+// An offer from a host that's half as fast as an idle one.
+fn offer_of(job: JobId) -> Message {
+  origin = Site { host: there, machine: Machine { speed: 50 }, others: Load {}, home_link: Link {} }
+  prospect = Prospect { job, memory: 10, forecast: Activity { work: 1000 * work_per_ms } }
+  :offer(Offer { prospect, home: there, origin })
+}
+
+fn joined_host() -> Host {
+  var host = idle_host()
+  host.join([there])
+  host
+}
+
+fn Host.reserved(self) -> List<JobId> { @report().expected.map(reservation => reservation.job) }
+
+fn Host.offers_at(edit self, now: Millis) -> List<JobId> {
+  @handle(now, :alarm).filter_map(packet => {
+    if packet.message is :offer(offer) { offer.prospect.job } else { none }
+  })
+}
+
+test "a host weighs an offer against its real load, including the jobs that it has accepted" {
+  var busy = idle_host(), idle = idle_host()
+  busy.start_job(0, cy, [long_work])
+  expect busy.hear(there, offer_of(ann)) == []
+
+  // A repeated offer isn't crowded out by its own reservation, and doesn't count twice.
+  for _ in 0..2 {
+    expect idle.hear(there, offer_of(ann)) is [(_, :accept(_, _))]
+  }
+
+  expect idle.hear(there, offer_of(bob)) == [] and idle.reserved() == [ann]
+}
+
+test "a late offer of a job that's already here is declined" {
+  var host = Host(here, Machine { speed: 1000 }, Wiring {}, Map())
+  host.start_job(0, ann, [long_work])
+  expect host.hear(there, offer_of(ann)) == []
+}
+
+test "a reservation lapses after 2s, unless the sender renews it" {
+  var host = joined_host()
+  for job in [ann, bob] { _ = host.hear(there, :coming(Trip { job, number: 1 }, 10)) }
+  _ = host.handle(1500, :message(there, :coming(Trip { job: ann, number: 1 }, 10)))
+  expect host.reserved() == [bob, ann]
+  _ = host.handle(2000, :alarm)
+  expect host.reserved() == [ann]
+
+  var sender = joined_host()
+  sender.start_job(0, ann, [long_work])
+  _ = sender.push_out(ann, there)
+  renewal = Message.coming(Trip { job: ann, number: 1 }, 10)
+  expect sender.handle(500, :alarm).any(packet => packet.to == there and packet.message == renewal)
+}
+
+test "a reservation ends for good when its job arrives, and ends when that's stopped" {
+  var home = idle_host(), away = idle_host(there)
+  home.start_job(0, ann, [long_work])
+  for job in [ann, bob, cy] { _ = away.hear(here, :coming(Trip { job, number: 1 }, 10)) }
+  _ = away.hear(here, home.push_out(ann, there))
+  _ = away.hear(here, :coming(Trip { job: ann, number: 1 }, 10))
+  _ = away.hear(here, :stopped([bob]))
+  expect away.reserved() == [cy]
+}
+
+test "the job that's offered is the one that gains most, after its cost" {
+  var host = joined_host()
+  for (job, memory) in [(ann, 20), (bob, 1), (cy, 10)] {
+    _ = host.handle(0, :start(Process(job, here, memory, [long_work])))
+  }
+
+  _ = host.hear(there, :report(quiet_report()))
+  expect host.offers_at(500) == [bob]
+}
+
+test "a peer that has been silent for more than 2s is offered nothing" {
+  (now, offers) = each<(Millis, List<JobId>)>((2000, [ann]), (2001, []))
+  var host = joined_host()
+  host.start_job(0, ann, [long_work])
+  _ = host.hear(there, :report(quiet_report()))
+  expect host.offers_at(now) == offers
+}
+
+test "a host makes no second offer while a reply to its first may still come" {
+  var host = Host(here, Machine {}, Wiring { usual: Link { latency: 300 } }, Map())
+  host.join([there])
+  host.start_job(0, ann, [long_work])
+  _ = host.hear(there, :report(quiet_report()))
+  expect [1000, 1500, 2000].map(now => host.offers_at(now)) == [[ann], [], [ann]]
+}
+
+test "only the acceptance of the open offer moves a job" {
+  var host = joined_host()
+  for job in [ann, bob] { host.start_job(0, job, [long_work]) }
+  _ = host.hear(there, :report(quiet_report()))
+  expect host.offers_at(500) == [ann]
+  _ = host.hear(there, :accept(bob, quiet_report()))
+  _ = host.hear(HostId(2), :accept(ann, quiet_report()))
+  expect host.running_jobs() == [ann, bob]
+  _ = host.hear(there, :accept(ann, quiet_report()))
+  expect host.running_jobs() == [bob]
+}
+
 // Readers and a writer who share a pipe, in a club where jobs move at random, and any message can
 // be lost, or can arrive at any later time and any number of times.
 

@@ -109,6 +109,7 @@ test "a short burst of calls doesn't bring a heavy job back" {
 test "a job leaves a machine that it has outgrown" {
   club = "host a memory 100MB\nhost b\n"
   expect run_text(club + "job j home a\ncompute 20s\nend").route(first) == []
+  expect run_text(club + "job j home a memory 100MB\ncompute 20s\nend").route(first) == []
   expect run_text(club + "job j home a\ngrow 300MB\ncompute 20s\nend").route(first) == [1]
 }
 
