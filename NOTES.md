@@ -25,6 +25,7 @@
 - Computing jobs share a processor equally. If a host's jobs need n times its memory, it's n times
   slower. A host never refuses a job for lack of memory.
 - Each host judges by the moving job's time alone, so a guest can slow its new host's own jobs.
+- If several of a host's jobs could move, it offers the one whose saving most exceeds its cost.
 - Every message takes 1ms on top of its link's delay, so a call at home takes 2ms.
 - Only images take bandwidth, and they don't compete for it. A lost one is sent again whole.
 - A job that's frozen for a move stays frozen until its image gets through, even in a long outage.

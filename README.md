@@ -68,7 +68,7 @@ a half hours take about four seconds.
 
 - **Relaying** (src/home.stet, src/relaying.stet). A job numbers its calls, and repeats each until
   it's answered, from wherever it is by then. Its deputy performs only the next number. At home
-  nothing is lost, so a job asks just once, and a pipe's line goes straight to a reader that's there.
+  nothing is lost, so a job asks just once, and a pipe's line goes straight to a reader there.
 - **Choosing** (src/placement.stet, src/balancing.stet). A host adds up the time that a job would
   have saved on each peer, for as long as that peer has looked better, and expects as much again.
   Once that exceeds the cost of the transfer, it offers the job, and the peer checks the estimate
@@ -80,24 +80,49 @@ src/simulation.stet drives the hosts over src/network.stet.
 
 ## What's proved, and what's only tested
 
-Proved:
-- A deputy performs a call only if it's the job's next, and a write or an append then changes just
-  that file, as asked. Any other call changes nothing. So however a job's appends are repeated and
-  reordered, its file gets each at most once, in order and with no gaps.
-- A process goes past a call only on an answer with that call's number.
-- Once a deputy is stopped, it stays stopped, and that job's calls change no file.
-- A move, which every image has to carry, has an estimated saving above its estimated cost. That
-  cost is at least the time to carry the memory it was weighed with. A move is never approved to a
-  host that is estimated to be no faster for the job and no quicker at calling home.
-- A host doesn't start a process from an image that it has recorded as arrived.
+The proofs say that certain things never happen. None says that a job gets anywhere, and none covers
+a call that panics.
 
-Only tested, by examples and by whole runs of random clubs on bad networks:
-- That hosts route calls, answers and stops correctly, so that jobs finish with the right files and
-  output, and that reads and pipes give the right lines.
-- That a job which waits for a pipe gets its line once and in its turn, and that no job is left
-  without an answer, however it moves and however late or often messages arrive.
-- That a job is never lost, and never runs in two places.
-- The estimates themselves, the loads that go into them, and that jobs spread out and come back.
+Proved of whole runs, for any scenario and seed, and at every step (src/simulation.stet,
+src/whole_club.stet):
+- A job never runs in two places.
+- A job never goes past a call that its deputy hasn't performed, however it moves.
+
+Proved of one host, for any event that it's given (`Host.handle` in src/host.stet):
+- **Once and in order.** A call is performed only if it's the job's next, and its number is then
+  used up. A write or an append changes just that file, as asked, a read gets the job's next line,
+  and a print adds one line to its output. Nothing else changes a file. Each copy of the latest call
+  gets the same answer, unless the job was stopped. A host sends a call only for a process that's
+  making it, and only to that job's home.
+- **Stops.** A stop for a running job takes effect as its home is given it, and touches no other
+  job's deputy. The job stays stopped, and its calls change no file, pipe or output.
+- **Moves.** Each image carries a move that's for that job, from this host and to the host that it's
+  sent to. The move's estimated saving is above its cost, and its cost is at least the time that the
+  link needs to carry the memory that the job has as it leaves.
+- **Pipes.** Each line is given out once, oldest first, and none is left in a pipe while a reader
+  waits. It goes to the reader that has waited longest, at home if that's running there.
+- **Keeping a process.** A host holds a process at the same call until that call is answered, the
+  job is stopped, or it hears that the image has arrived. It acknowledges only an image that it has
+  taken in, and announces only jobs that it has stopped.
+
+Also proved:
+- A move is never approved to a host that is estimated to be no faster for the job and no quicker at
+  calling home.
+- An answer takes a process past just that call, and only ends it if it answers the exit.
+- A host has nothing more to expect exactly when each of its running jobs waits on an empty pipe.
+
+Only tested, by examples and by whole runs of random clubs on bad networks. Some are compared at
+every step with a plain model (src/sharing.tests), and a run fails if it outlasts a limit on
+simulated time:
+- That jobs finish: that calls and images are repeated until they get through, that no job is left
+  without an answer, and that a stopped process goes away.
+- That a job is never lost between hosts. Each host's part is proved, but not the parts together.
+- That a job's calls are the ones in its script, with the right `$round` and `$line`, so that it
+  gives the same output wherever it ran. The proofs follow a call by its number.
+- That the simulation gives each start and stop at its time, and each stop to the job's home.
+- The estimates themselves, the loads that go into them, the offers, and that jobs spread out and
+  come back.
 - The scenario reader, the timing, the report, and that a seed repeats it.
 
-Arithmetic and indexes that the compiler couldn't prove safe are checked at run time.
+Arithmetic and indexes that the compiler couldn't prove safe are checked at run time. So is each
+plain `require` and `where` that it couldn't, such as that a job starts only once.

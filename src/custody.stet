@@ -1,4 +1,4 @@
-// Terms for the claims that a host never loses a process, and never has one that it has passed on.
+// Terms for the claims that a host never loses a process, makes one up or passes one on twice.
 part of host
 
 // How far a process has got.
