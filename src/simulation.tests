@@ -106,6 +106,14 @@ test "a short burst of calls doesn't bring a heavy job back" {
   expect run_text(far_and_fast + "job j home a memory 900MB\n{steps}\nend").route(first) == [1]
 }
 
+test "a job with steady habits isn't kept where lost calls cost more than it saves" {
+  club = "host a\nhost b speed 400%\nnetwork loss 80%\n"
+  job = "job j home a\nrepeat 300\ncompute 1s\nappend f x\nend\nend"
+
+  // At home it takes five minutes.
+  expect run_text(club + job, limit: 60 * 60_000).now < 300_000
+}
+
 test "a job leaves a machine that it has outgrown" {
   club = "host a memory 100MB\nhost b\n"
   expect run_text(club + "job j home a\ncompute 20s\nend").route(first) == []
