@@ -113,6 +113,45 @@ test "an unanswered call is repeated, less and less often" {
   }
 }
 
+// Lets the host repeat what it has just sent. Returns how long it takes, on average, to reach a try
+// that works, if each has this chance.
+fn Host.mean_time_to_get_through(edit self, chance: F64) -> F64 {
+  var mean = 0.0, all_failed = 1.0 - chance
+  while all_failed > 0.001 {
+    next_try = @next_alarm() else panic("it tries again")
+    mean += all_failed * F64(next_try - @now)
+    _ = @handle(next_try, :alarm)
+    all_failed *= 1.0 - chance
+  }
+
+  mean
+}
+
+// An estimate is rounded down to a whole millisecond.
+fn expect_about(time: F64, estimate: Millis) {
+  expect 0.95 * F64(estimate) < time < 1.15 * F64(estimate + 1)
+}
+
+test "on any link, calls and images take about as long as the estimates say" {
+  link = Link { latency: each(0, 20, 2000), loss: each(0, 5, 30, 50, 70, 90, 99) }
+  (wiring, chance) = (Wiring { usual: link }, F64(100 - link.loss) / 100.0)
+  var home = Host(here, Machine {}, wiring, Map()), away = Host(there, Machine {}, wiring, Map())
+  home.start_job(0, ann, [:call(:print("hi"))])
+  _ = away.hear(here, home.push_out(ann, there))
+  image_time = F64(link.latency + 101) + home.mean_time_to_get_through(chance)
+  call_time = F64(2 * link.latency + 2) + away.mean_time_to_get_through(chance * chance)
+
+  // Each call that's made at home takes 2ms.
+  far = Site { host: there, machine: Machine { speed: 1 }, others: Load {}, home_link: link }
+  near = Site { ..far, host: here, machine: Machine {}, home_link: Link { latency: 0 } }
+  one_call = Prospect { job: ann, memory: 10, forecast: Activity { calls: 1 } }
+  expect_about(call_time, placement.saving(one_call, far, near) + 2)
+
+  long_job = Prospect { ..one_call, forecast: Activity { work: 60_000 * work_per_ms } }
+  move = placement.weigh(long_job, far, near, link) else panic("it's worth moving")
+  expect_about(image_time, move.cost)
+}
+
 test "a reader that moves while it waits is answered at its new host" {
   var host = idle_host()
   for job in [ann, bob] { host.home.add_deputy(job) }
