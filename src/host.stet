@@ -11,9 +11,6 @@ import ./placement { Activity, Move, Prospect, Site }
 import ./process { Process }
 import ./units { HostId, JobId, Megabytes, Millis, Work }
 
-// The longest that a host adds to a timeout when a call goes unanswered.
-const max_backoff = 1000
-
 // A job at home calls its deputy by the same messages as one that's away.
 pub type Message =
   | call(Call)
@@ -334,7 +331,7 @@ fn Host.send_calls(edit self) {
     @outbox.push(Packet { from: @id, to: home, message: :call(call) })
 
     first = resident.sent?.first else @now
-    wait = @wiring.between(@id, home).timeout(0) + min((@now - first) / 8, max_backoff)
+    wait = @wiring.between(@id, home).retry_delay(@now - first)
     resident.sent = Sent { first, again: if home == @id { none } else { @now + wait } }
   }
 }

@@ -4,6 +4,9 @@ import ./units { Delay, HostId, Millis }
 // Every message takes this long to handle, even one that a host sends to itself.
 const handling_ms = 1
 
+// The longest that a host adds to a timeout when a call goes unanswered.
+const max_backoff = 1000
+
 pub type Bandwidth = Int where 1 <= it <= 1_000_000  // megabytes a second
 
 // A link that lost everything would hold a job for ever. An outage does that for a while.
@@ -29,6 +32,15 @@ pub spec fn Link.can_carry(self, megabytes: Int, time: Int) -> Bool {
 // How long to wait for a reply before the message, or the reply, must have been lost.
 pub fn Link.timeout(self, megabytes: Size) -> Millis {
   @least_delay(megabytes) + @least_delay(0) + 2 * @jitter + 1
+}
+
+// How many tries in 10,000 get both a call and its answer through.
+pub fn Link.round_trip_odds(self) -> Int { (100 - @loss) * (100 - @loss) }
+
+// When to repeat a call that has already waited this long. A long wait suggests an empty pipe or an
+// outage, so the tries thin out. But they do so less on a lossy link, which needs many of them.
+pub fn Link.retry_delay(self, waited: Millis) -> Millis {
+  @timeout(0) + min(waited / 8, max_backoff) * @round_trip_odds() / 10_000
 }
 
 // Two hosts, in either order.
