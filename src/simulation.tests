@@ -114,6 +114,14 @@ test "a job with steady habits isn't kept where lost calls cost more than it sav
   expect run_text(club + job, limit: 60 * 60_000).now < 300_000
 }
 
+// Each host is faster than the one before, so a job from a can reach c by way of b.
+const ladder = "host a\nhost b speed 200%\nhost c speed 400%\n"
+
+test "a job that has strayed far from home comes nearer to make its last call" {
+  simulation = run_text(ladder + "link a c latency 10m\njob j home a\ncompute 20s\nend")
+  expect simulation.now < 8000 and simulation.route(first) == [1, 2, 1]
+}
+
 test "a job leaves a machine that it has outgrown" {
   club = "host a memory 100MB\nhost b\n"
   expect run_text(club + "job j home a\ncompute 20s\nend").route(first) == []
