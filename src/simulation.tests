@@ -122,6 +122,18 @@ test "a job that has strayed far from home comes nearer to make its last call" {
   expect simulation.now < 8000 and simulation.route(first) == [1, 2, 1]
 }
 
+test "however bad a link to home is, a job with a good way round loses little on each call" {
+  delay = "{each("latency", "jitter")} {each("2ms", "200ms", "1s", "20s", "1h")}"
+  club = ladder + "link a c {delay} loss {each(0, 90, 99)}%\n"
+  calls = each("read f", "append f x", "print x", "send p x\ncompute 4s\nreceive p")
+  simulation =
+    run_text(club + "job j home a\nrepeat 3\ncompute 10s\n{calls}\nend\ncompute 10s\nend")
+
+  // On b, all of its computing would take half as long as at home.
+  on_b = 20_000 + 3 * 2000 * calls.count("compute")
+  expect simulation.now < on_b + 2000 * simulation.deputy(first).next_call
+}
+
 test "a job leaves a machine that it has outgrown" {
   club = "host a memory 100MB\nhost b\n"
   expect run_text(club + "job j home a\ncompute 20s\nend").route(first) == []
