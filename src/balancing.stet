@@ -48,9 +48,9 @@ fn Host.update_habits(edit self) {
     resident = @residents[index]
     here = @own_site(resident, total)
     var habits = resident.habits
-    habits.review(peers, (peer, forecast) => {
+    habits.review(peers, (peer, stretch) => {
       there = @site(peer, @heard[peer].report, resident.process.job, resident.process.home)
-      placement.saving(resident.prospect(forecast), here, there) > 0
+      placement.saving(resident.prospect(stretch, here), here, there) > 0
     })
 
     @residents[index].habits = habits
@@ -73,11 +73,9 @@ fn Host.best_move(self) -> Move? {
 
 fn Host.make_offer(edit self, move: Move) {
   resident = @residents[@find_resident(move.job) else panic("a move is for a job that's here")]
-  offer = Offer {
-    prospect: resident.prospect(resident.habits.forecast(move.to)),
-    home: resident.process.home,
-    origin: @own_site(resident, @report()),
-  }
+  origin = @own_site(resident, @report())
+  prospect = resident.prospect(resident.habits.forecast(move.to), origin)
+  offer = Offer { prospect, home: resident.process.home, origin }
 
   until = @now + @wiring.between(@id, move.to).timeout(0)
   @offer = OpenOffer { job: move.job, to: move.to, until }
@@ -115,7 +113,7 @@ fn Host.weigh(self, resident: Resident, here: Site, peer: HostId, report: Report
   }
 
   there = @site(peer, report, resident.process.job, resident.process.home)
-  prospect = resident.prospect(resident.habits.forecast(peer))
+  prospect = resident.prospect(resident.habits.forecast(peer), here)
   placement.weigh(prospect, here, there, @wiring.between(@id, peer))
 }
 
@@ -143,6 +141,10 @@ fn Host.own_site(self, resident: Resident, own_report: Report) -> Site {
 
 fn Resident.load(self) -> Load { Load { busy: @habits.busy, memory: @process.memory } }
 
-fn Resident.prospect(self, forecast: Activity) -> Prospect {
+// A stretch counts a call when it's answered. Where that takes longer than a review, the open call
+// counts too, so that the job can move nearer to home rather than wait it out.
+fn Resident.prospect(self, stretch: Activity, here: Site) -> Prospect {
+  is_held_up = @process.state is :calling(_) and placement.call_time(here.home_link) > review_period
+  forecast = if is_held_up { stretch.plus(Activity { calls: 1 }) } else { stretch }
   Prospect { job: @process.job, memory: @process.memory, forecast }
 }

@@ -72,7 +72,7 @@ fn Site.work_rate(self, memory: Megabytes) -> Work {
 
 // The average time for a call and its answer, with a timeout for each try in which either is lost.
 // The way that `retry_delay` thins out the tries adds at most a seventh to this.
-fn call_time(link: Link) -> Millis {
+pub fn call_time(link: Link) -> Millis {
   both_arrive = link.round_trip_odds()
   2 * link.least_delay(0) + link.jitter + link.timeout(0) * (10_000 - both_arrive) / both_arrive
 }
