@@ -22,6 +22,11 @@ test "a lone job takes its work over the speed, 2ms for each call, and 1ms to ex
   expect simulation.deputy(first).output == ["hi"]
 }
 
+test "a loop of short steps runs faster on a faster machine" {
+  simulation = run_text("host a speed 400%\njob j home a\nrepeat 6000\ncompute 1ms\nend\nend")
+  expect simulation.deputy(first).status == :finished(1500 + 1)
+}
+
 test "a job that outgrows the memory slows down" {
   simulation = run_text("host a memory 1GB\njob j home a\ncompute 1s\ngrow 3999MB\ncompute 1s\nend")
   expect simulation.deputy(first).status == :finished(1000 + 4000 + 1)
