@@ -44,6 +44,9 @@ pub fn Process.open_call(self) -> Call? {
 
 // Returns the work that was done, which is less than was offered if the step ended.
 pub fn Process.compute(edit self, offered: Work) -> Work {
+  // A job that can go on computing at the same size wastes none of its share.
+  claim result == offered or @state is not :computing(_) or @memory != old @memory
+
   :computing(left) = @state else return 0
   if offered < left { @state = :computing(left - offered) } else { @advance() }
   min(offered, left)

@@ -27,6 +27,21 @@ test "a loop of short steps runs faster on a faster machine" {
   expect simulation.deputy(first).status == :finished(1500 + 1)
 }
 
+test "computing takes its work over the speed, however it's cut into steps" (seed: u32) {
+  var rng = random.new(seed), script = "", work = 0
+  for _ in 0..rng.between(1, 5) {
+    (rounds, time) = (rng.between(1, 50), rng.between(1, 20))
+    script += "repeat {rounds}\ncompute {time}ms\nend\n"
+    work += rounds * time
+  }
+
+  // Equal jobs that start together share the machine to the end.
+  (speed, jobs) = (rng.between(1, 10_000), each(1, 2, 4))
+  var text = "host a speed {speed}%\n"
+  for job in 0..jobs { text += "job j{job} home a\n{script}end\n" }
+  expect run_text(text).now == (work * jobs * 100).ceil_div(speed) + 1
+}
+
 test "a job that outgrows the memory slows down" {
   simulation = run_text("host a memory 1GB\njob j home a\ncompute 1s\ngrow 3999MB\ncompute 1s\nend")
   expect simulation.deputy(first).status == :finished(1000 + 4000 + 1)
