@@ -42,14 +42,25 @@ pub fn Process.open_call(self) -> Call? {
   Call { job: @job, number: @calls_answered, request }
 }
 
-// Returns the work that was done, which is less than was offered if the step ended.
+// Returns the work that was done. It stops early at a call, and when the job grows, since that may
+// change how much its host can offer.
 pub fn Process.compute(edit self, offered: Work) -> Work {
   // A job that can go on computing at the same size wastes none of its share.
   claim result == offered or @state is not :computing(_) or @memory != old @memory
 
-  :computing(left) = @state else return 0
-  if offered < left { @state = :computing(left - offered) } else { @advance() }
-  min(offered, left)
+  var unused = offered
+  memory = @memory
+  while @state is :computing(left) and @memory == memory {
+    if unused < left {
+      @state = :computing(left - unused)
+      return offered
+    }
+
+    unused -= left
+    @advance()
+  }
+
+  offered - unused
 }
 
 // Returns false, and changes nothing, unless this answers the open call.
