@@ -208,6 +208,11 @@ test "a stop frees the processor, and a second one or a late one changes nothing
   expect simulation.deputy(second).status == :finished(20_001)
 }
 
+test "a stop that comes too late doesn't keep the run going" {
+  simulation = run_text("host a\nhost b\njob j home a\ncompute 1s\nend\nstop j at 10m")
+  expect simulation.now == 1001 and simulation.network.traffic.sent == 3
+}
+
 // Whole runs on random clubs with bad networks, checked against the rules in NOTES.md.
 
 // A job's script, and what it has to produce, as worked out here without any of the program's code.
