@@ -1,5 +1,6 @@
 import random
 import ./clubs { patience }
+import ./report
 import ./scenario
 
 const first = JobId(0)
@@ -327,6 +328,29 @@ fn checked_run(seed: Int) -> Simulation {
 test "the rules hold in any club" (seed: u32) {
   set_time_limit(120s)
   _ = checked_run(seed)
+}
+
+fn report_of(text: Str, seed: Int) -> Text {
+  club = scenario.parse(text)
+  report.write(club, run_text(text, seed), run(club, :stay_home, seed))
+}
+
+test "a run ends with its last job, and stops for jobs that have ended change nothing" (seed: u32) {
+  set_time_limit(120s)
+  (text, plans) = random_club(seed)
+  simulation = run_text(text, seed)
+  var rng = random.new(seed), late_stops = "", last_end = 0
+  for job in 0..plans.size {
+    (:finished(end) | :stopped(end)) = simulation.deputy(JobId(job)).status else panic("it ends")
+    last_end = max(last_end, end)
+
+    // Some fall on the first host's reviews, or on one another.
+    at = (end + rng.between(1, 20_000)).round_up(rng.choice([1, 500, 10_000]) else 1)
+    late_stops += "stop j{job} at {at}ms\n"
+  }
+
+  expect simulation.now == last_end
+  expect report_of(text + late_stops, seed) == report_of(text, seed)
 }
 
 test "the random clubs do move jobs, bring them back and stop them away from home" {
