@@ -100,6 +100,7 @@ pub fn Simulation.step(edit self) {
   while @actions.first() is some(action) and action.at == @now {
     @handle(action.host, action.event)
     @actions.pop_front()
+    @drop_late_stops()
   }
 
   while @network.deliver(@now) is some(packet) {
@@ -108,6 +109,17 @@ pub fn Simulation.step(edit self) {
 
   for index in 0..@hosts.size {
     if @alarms[index] == @now { @handle(HostId(index), :alarm) }
+  }
+
+  @drop_late_stops()
+}
+
+// A stop for a job that has ended does nothing, so the run mustn't wait for it. A job's start is
+// ahead of its stops in the queue, so here one that isn't running has ended.
+fn Simulation.drop_late_stops(edit self) {
+  while @actions.first() is some(action) and action.event is :stop(job) {
+    if @hosts[Int(action.host)].home.is_running(job) { return }
+    @actions.pop_front()
   }
 }
 
