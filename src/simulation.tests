@@ -155,6 +155,14 @@ test "however bad a link to home is, a job with a good way round loses little on
   expect simulation.now < on_b + 2000 * simulation.deputy(first).next_call
 }
 
+test "a job that has run its whole script isn't carried home just to exit" {
+  club = "host a\nhost b speed 400%\nnetwork latency 100ms loss 20%\n"
+  job = "job j home a memory 100MB\ncompute 10s\nrepeat 7\nappend f x\nend\nend"
+
+  // With these seeds, home accepts the job while its exit is on the way, and after that was lost.
+  expect run_text(club + job, seed: each(4, 6)).route(first) == [1]
+}
+
 test "a job leaves a machine that it has outgrown" {
   club = "host a memory 100MB\nhost b\n"
   expect run_text(club + "job j home a\ncompute 20s\nend").route(first) == []
