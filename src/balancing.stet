@@ -108,7 +108,9 @@ fn Host.reserve(edit self, job: JobId, memory: Megabytes) {
 }
 
 fn Host.weigh(self, resident: Resident, here: Site, peer: HostId, report: Report) -> Move? {
-  claim if here.host == @id and result is some(move) {
+  claim if here.host == @id
+      and here.home_link == @wiring.between(@id, resident.process.home)
+      and result is some(move) {
     @justifies(move, resident.process) and move.to == peer
   }
 

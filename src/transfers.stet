@@ -15,11 +15,14 @@ type Leaving { image: Image, send_at: Millis }
 fn Image.trip(self) -> Trip { Trip { job: @process.job, number: @number } }
 
 // True if the move was weighed for this process as it is now, and for the link that it will take.
+// A job that's exiting has only that one call left to save time on.
 spec fn Host.justifies(self, move: Move, process: Process) -> Bool {
   move.job == process.job
     and move.from == @id
     and move.saving > move.cost
     and @wiring.between(@id, move.to).can_carry(process.memory, move.cost)
+    and (process.state is not :calling(:exit)
+      or move.saving <= placement.call_time(@wiring.between(@id, process.home)))
 }
 
 // True if the image's move is justified, and is the one that the report will show.
