@@ -143,10 +143,13 @@ fn Host.own_site(self, resident: Resident, own_report: Report) -> Site {
 
 fn Resident.load(self) -> Load { Load { busy: @habits.busy, memory: @process.memory } }
 
-// A stretch counts a call when it's answered. Where that takes longer than a review, the open call
-// counts too, so that the job can move nearer to home rather than wait it out.
+// A job is expected to repeat its stretch, unless it has already asked to exit.
 fn Resident.prospect(self, stretch: Activity, here: Site) -> Prospect {
+  ahead = if @process.state is :calling(:exit) { Activity {} } else { stretch }
+
+  // A stretch counts a call when it's answered. Where that takes longer than a review, the open
+  // call counts too, so that the job can move nearer to home rather than wait it out.
   is_held_up = @process.state is :calling(_) and placement.call_time(here.home_link) > review_period
-  forecast = if is_held_up { stretch.plus(Activity { calls: 1 }) } else { stretch }
+  forecast = if is_held_up { ahead.plus(Activity { calls: 1 }) } else { ahead }
   Prospect { job: @process.job, memory: @process.memory, forecast }
 }
