@@ -101,6 +101,12 @@ test "three jobs on two equal machines don't chase each other" {
   expect simulation.hosts.sum(host => host.departures.count(each => each.at < 20_000)) == 1
 }
 
+test "a machine doesn't look quieter for ever because its job once printed a line" {
+  crowd = "job x home a\ncompute 1m\nend\njob y home a\ncompute 1m\nend\n"
+  simulation = run_text("host a\nhost b\n{crowd}job z home b\nprint hi\ncompute 1m\nend")
+  expect simulation.deputy(JobId(2)).status == :finished(2 + 60_000 + 1)
+}
+
 test "hosts don't all pile onto the same quiet machine" {
   club = "host a\nhost b\nhost c\nhost quiet\nnetwork bandwidth 10MB/s\n"
   simulation = run_text(club + computing_jobs(["a", "a", "b", "b", "c", "c"]))
