@@ -59,3 +59,15 @@ test "a job that waits counts for less and less" {
     expect habits.busy == busy
   }
 }
+
+test "a job that keeps to one pace comes to count for just that, whatever it did before" {
+  (earlier, steady) = (each(0, 1, 250, 499, 500), each(0..=500))
+  var habits = Habits {}
+  for computing in List.filled(12, earlier) + List.filled(12, steady) {
+    habits.note_time(computing, 1)
+    habits.note_time(500 - computing, 0)
+    habits.review([], (_, _) => true)
+  }
+
+  expect habits.busy == steady * fully_busy / 500
+}
