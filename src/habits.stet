@@ -35,7 +35,12 @@ pub fn Habits.review(edit self, peers: [HostId], is_better: fn(HostId, Activity)
     @stretches[peer] = if is_better(peer, stretch) { stretch } else { Activity {} }
   }
 
-  if @watched > 0 { @busy = (@busy + @computing * fully_busy / @watched) / 2 }
+  if @watched > 0 {
+    // This halves the gap, rounding toward the latest figure, so that a steady one is reached.
+    latest = @computing * fully_busy / @watched
+    @busy = latest + (@busy - latest) / 2
+  }
+
   @recent = Activity {}
   @watched = 0
   @computing = 0
