@@ -9,6 +9,20 @@
   file does, and its two ends may then move anywhere.
 - **May a host read ahead in a job's script?** Here it may not, since a real one couldn't. It
   estimates from what the job has done, so a move can turn out to lose time.
+- **Should hosts work around an outage?** Here they don't. A job that's cut off from its home waits
+  at its next call until the link is back, even if a third host could reach both. It can also be
+  sent to such a place by way of a third host, so a 4s job can take an hour. Hosts could instead
+  report who has gone silent, and move jobs to where home can be heard. That would cost needless
+  moves in short outages and on lossy links.
+- **Should a move that meets an outage be called off?** Here the job stays frozen until its image
+  gets through, so a 5s job can take an hour. The sender can't just resume it, since the image may
+  have arrived. Calling it off safely would need the two hosts to agree by way of a third.
+- **May a guest slow a host's own jobs?** Here it may, since a host judges by the moving job's time
+  alone. A 2GB guest on a 500MB machine made its owner's job take 1036s in place of 150s. A host
+  could instead count that loss against the saving, or refuse a guest that doesn't fit.
+- **Should `write` send a file's readers back to its start?** Here each job keeps its position, so
+  `write`, `read`, `write`, `read` gives an empty line the second time. Starting again would let a
+  file hold a value that jobs read more than once.
 
 ## Rules that must always hold
 1. Each of my job's file operations takes effect once, and in order, even across a move.
@@ -23,27 +37,30 @@
 
 ## Other rules
 - Computing jobs share a processor equally. If a host's jobs need n times its memory, it's n times
-  slower. A host never refuses a job for lack of memory.
-- Each host judges by the moving job's time alone, so a guest can slow its new host's own jobs.
+  slower, down to a millionth of speed 100%. A host never refuses a job for lack of memory.
+- The clock ticks in whole milliseconds. Compute steps follow one another with no gap, but a call or
+  a `grow` after one waits for the next tick.
 - If several of a host's jobs could move, it offers the one whose saving most exceeds its cost.
 - Every message takes 1ms on top of its link's delay, so a call at home takes 2ms.
 - Only images take bandwidth, and they don't compete for it. A lost one is sent again whole.
-- A job that's frozen for a move stays frozen until its image gets through, even in a long outage.
 - Hosts know each link's settings, but not its outages. They offer no job to a peer that has been
-  silent for 2s, and offer at most one every 500ms. A job can still reach, by way of a third host,
-  one that's cut off from its home. Its calls then wait for the outage to end.
+  silent for 2s, and offer at most one every 500ms. An offer and its acceptance both have to get
+  through, so on a link that loses 90% a job can take minutes to get away, or to get back.
+- Where a call home takes over 500ms, a job may move nearer while it waits for the answer. Once it
+  has asked to exit it moves for no other reason, though home may by then count it as finished.
 - `read` gives an empty line if the file is missing or has no more lines. Each job keeps its own
-  position in each file, and a `write` doesn't reset it.
-- Pipes have no size limit. The reader that has waited longest gets the next line.
+  position in each file.
+- Pipes have no size limit. The reader whose call reached home first gets the next line.
 - A job that waits at home for a pipe gets its line as promptly as one that never left. One that's
   away may have to ask again, if the answer is lost or goes to a host that it has left.
 - Outside a loop, `$round` is 1. Before any read, `$line` is empty.
 - A job has finished when its home hears that it has exited.
 - A stop also ends a job's prints and pipe messages. The process may run on, or even move, until
-  the news reaches it. A stop after the job has finished does nothing, and one before its start is
-  a mistake in the scenario.
+  the news reaches it. Home repeats that news every 500ms, to itself too. A stop after the job has
+  ended does nothing, and one before its start is a mistake in the scenario.
 - A run ends once each job has finished, been stopped, or is "stuck" on a pipe that no job is left
-  to write. It also ends after two simulated years, and jobs that remain are "unfinished".
+  to write. It waits for a stuck job's stop, if that has one to come. It also ends after two
+  simulated years, and jobs that remain are "unfinished".
 - Time gained or lost is only given, and totaled, for a job that finished in both runs.
 - Speeds go from 1% to 10000%, loss and duplicates up to 99%, bandwidth up to 1000000MB/s, and a
   `repeat` up to a billion rounds. A script that would grow past 1000GB is refused.

@@ -98,9 +98,10 @@ Proved of one host, for any event that it's given (`Host.handle` in src/host.ste
   job's deputy. The job stays stopped, and its calls change no file, pipe or output.
 - **Moves.** Each image carries a move that's for that job, from this host and to the host that it's
   sent to. The move's estimated saving is above its cost, and its cost is at least the time that the
-  link needs to carry the memory that the job has as it leaves.
+  link needs to carry the memory that the job has as it leaves. For a job that has asked to exit,
+  the saving is at most the estimated time of that one call.
 - **Pipes.** Each line is given out once, oldest first, and none is left in a pipe while a reader
-  waits. It goes to the reader that has waited longest, at home if that's running there.
+  waits. It goes to the reader whose call reached home first, at home if that's running there.
 - **Keeping a process.** A host holds a process at the same call until that call is answered, the
   job is stopped, or it hears that the image has arrived. It acknowledges only an image that it has
   taken in, and announces only jobs that it has stopped.
@@ -109,7 +110,7 @@ Also proved:
 - A move is never approved to a host that is estimated to be no faster for the job and no quicker at
   calling home.
 - An answer takes a process past just that call, and only ends it if it answers the exit.
-- A host has nothing more to expect exactly when each of its running jobs waits on an empty pipe.
+- A home counts its jobs as done exactly when each has ended or waits on an empty pipe.
 
 Only tested, by examples and by whole runs of random clubs on bad networks. Some are compared at
 every step with a plain model (src/sharing.tests), and a run fails if it outlasts a limit on
@@ -119,9 +120,9 @@ simulated time:
 - That a job is never lost between hosts. Each host's part is proved, but not the parts together.
 - That a job's calls are the ones in its script, with the right `$round` and `$line`, so that it
   gives the same output wherever it ran. The proofs follow a call by its number.
-- That the simulation gives each start and stop at its time, and each stop to the job's home.
-- The estimates themselves, the loads that go into them, the offers, and that jobs spread out and
-  come back.
+- That the simulation gives each start, and each stop for a running job, to the job's home on time.
+- That the estimates are near the truth, and use the right loads and the right link's settings.
+- The offers, and that jobs spread out and come back.
 - The scenario reader, the timing, the report, and that a seed repeats it.
 
 Arithmetic and indexes that the compiler couldn't prove safe are checked at run time. So is each
