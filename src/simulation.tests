@@ -344,11 +344,6 @@ test "the rules hold in any club" (seed: u32) {
   _ = checked_run(seed)
 }
 
-fn report_of(text: Str, seed: Int) -> Text {
-  club = scenario.parse(text)
-  report.write(club, run_text(text, seed), run(club, :stay_home, seed))
-}
-
 test "a run ends with its last job, and stops for jobs that have ended change nothing" (seed: u32) {
   set_time_limit(120s)
   (text, plans) = random_club(seed)
@@ -364,7 +359,12 @@ test "a run ends with its last job, and stops for jobs that have ended change no
   }
 
   expect simulation.now == last_end
-  expect report_of(text + late_stops, seed) == report_of(text, seed)
+
+  // With no moves a job may take longer, and rightly be stopped, so both reports use one baseline.
+  club = scenario.parse(text)
+  baseline = run(club, :stay_home, seed)
+  expect report.write(club, run_text(text + late_stops, seed), baseline)
+    == report.write(club, simulation, baseline)
 }
 
 test "the random clubs do move jobs, bring them back and stop them away from home" {
