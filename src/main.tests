@@ -362,3 +362,207 @@ test "a stop ends a reader that has come home to wait" with scenarios {
     expect run_command("", input: input) == CommandResult { stdout }
   })
 }
+
+// Files that are rewritten.
+
+fn expect_report(input: Text, stdout: Text) {
+  with_tool(() => {
+    expect run_command("", input: input) == CommandResult { stdout }
+  })
+}
+
+test "a rewritten file is read from its start" with scenarios {
+  input = """
+    host a
+    job j home a
+      write f one
+      read f
+      print [$line]
+      write f two
+      read f
+      print [$line]
+    end
+    """
+  stdout = """
+    job j
+         0.000s  started at home on a
+         0.013s  finished
+      output
+      | [one]
+      | [two]
+
+    file f on a
+      | two
+
+    job    moves    took  with no moves  result
+    j          0  0.013s         0.013s  even
+    total                                even
+
+    network: 0 messages sent, 0 duplicated, 0 lost
+
+    """
+  expect_report(input, stdout)
+}
+
+test "a write sends another job back to the start, even if the line is the same" with scenarios {
+  input = """
+    host a
+    file a f one
+    file a f two
+    file a f three
+    job reader home a
+      read f
+      print [$line]
+      read f
+      print [$line]
+      receive go
+      repeat 3
+        read f
+        print [$line]
+      end
+    end
+    job writer home a start 1s
+      write f one
+      append f four
+      send go now
+    end
+    """
+  stdout = """
+    job reader
+         0.000s  started at home on a
+         1.019s  finished
+      output
+      | [one]
+      | [two]
+      | [one]
+      | [four]
+      | []
+
+    job writer
+         1.000s  started at home on a
+         1.007s  finished
+
+    file f on a
+      | one
+      | four
+
+    job     moves    took  with no moves  result
+    reader      0  1.019s         1.019s  even
+    writer      0  0.007s         0.007s  even
+    total                                 even
+
+    network: 0 messages sent, 0 duplicated, 0 lost
+
+    """
+  expect_report(input, stdout)
+}
+
+test "no append, other file, other home or stopped job sends a reader back" with scenarios {
+  input = """
+    host a
+    host b
+    file a f one
+    file a f two
+    job reader home a
+      read f
+      print [$line]
+      compute 100ms
+      append f three
+      write g other
+      read f
+      print [$line]
+      read f
+      print [$line]
+    end
+    job neighbor home b start 50ms
+      write f elsewhere
+    end
+    job late home a start 50ms
+      write f never
+    end
+    stop late at 50ms
+    """
+  stdout = """
+    job reader
+         0.000s  started at home on a
+         0.117s  finished
+      output
+      | [one]
+      | [two]
+      | [three]
+
+    job neighbor
+         0.050s  started at home on b
+         0.053s  finished
+
+    job late
+         0.050s  started at home on a
+         0.050s  stop acknowledged at home
+
+    file f on a
+      | one
+      | two
+      | three
+
+    file g on a
+      | other
+
+    file f on b
+      | elsewhere
+
+    job       moves     took  with no moves  result
+    reader        0   0.117s         0.117s  even
+    neighbor      0   0.003s         0.003s  even
+    late          0  stopped        stopped  -
+    total                                    even
+
+    network: 1 messages sent, 0 duplicated, 0 lost
+
+    """
+  expect_report(input, stdout)
+}
+
+test "a repeated copy of a write doesn't send a reader back" with scenarios {
+  input = """
+    host a speed 50%
+    host b speed 300%
+    network latency 5ms jitter 20ms loss 10% duplicates 50%
+    job j home a
+      repeat 3
+        compute 3s
+        write f head $round
+        append f tail $round
+        read f
+        print $line
+        read f
+        print $line
+      end
+    end
+    """
+  stdout = """
+    job j
+         0.000s  started at home on a
+         1.528s  left for b, to save about 0.834s at a cost of 0.033s
+         1.544s  arrived on b
+         4.966s  finished
+      output
+      | head 1
+      | tail 1
+      | head 2
+      | tail 2
+      | head 3
+      | tail 3
+
+    file f on a
+      | head 3
+      | tail 3
+
+    job    moves    took  with no moves  result
+    j          1  4.966s        18.037s  gained 13.071s
+    total                                gained 13.071s
+
+    network: 74 messages sent, 39 duplicated, 11 lost
+
+    """
+  expect_report(input, stdout)
+}
