@@ -39,6 +39,11 @@ pub type Home {
   pub readonly pipes: Map<Text, Deque<Text>> = Map(),
   pub readonly deputies: Map<JobId, Deputy> = Map(),
 }
+  // No job's position is past the end of a file, where it would miss the lines that come next.
+  claim every job: JobId {
+    every file: Text { @position(job, file) <= lines_of(@files, file).size }
+  }
+
   // Only a job's call changes a file or a pipe.
   claim every method except [serve] {
     identical(@files, old @files) and identical(@pipes, old @pipes)
@@ -101,18 +106,29 @@ pub spec fn pipe_after(request: Request, name: Text, lines: [Text]) -> [Text] {
   }
 }
 
-// How many lines of a file the job has read.
-spec fn Deputy.position(self, file: Text) -> Int { @lines_read.get(file) else 0 }
+// How many lines of a file the job has read since that was last written.
+spec fn Home.position(self, job: JobId, file: Text) -> Int {
+  deputy = @deputies.get(job) else return 0
+  deputy.lines_read.get(file) else 0
+}
 
-spec fn Deputy.next_line(self, files: Files, file: Text) -> Text? {
-  lines_of(files, file).get(@position(file))
+spec fn Home.next_line(self, job: JobId, file: Text) -> Text? {
+  lines_of(@files, file).get(@position(job, file))
+}
+
+// Where a job should be in the file `name` once a call, which may be another's, has been performed.
+spec fn Home.position_after(self, call: Call, job: JobId, name: Text) -> Int {
+  match call.request {
+    :write(file, _) if file == name => 0
+    :read_line(file) if file == name and job == call.job and @next_line(job, name) is not none =>
+      @position(job, name) + 1
+    else => @position(job, name)
+  }
 }
 
 spec fn Home.is_right_answer(self, call: Call, answer: Answer) -> Bool {
   match call.request {
-    :read_line(file) => answer is :line(line)
-      and @deputies.get(call.job) is some(deputy)
-      and line == (deputy.next_line(@files, file) else "")
+    :read_line(file) => answer is :line(line) and line == (@next_line(call.job, file) else "")
     :receive(pipe) => answer is :line(line) and @in_pipe(pipe).first() == line
     else => answer is :done
   }
@@ -158,26 +174,24 @@ pub spec fn Home.follows(self, before: Home, call: Call) -> Bool {
   if not before.is_due(call) { return identical(self, before) }
   every name: Text {
     lines_of(@files, name) == lines_after(call.request, name, lines_of(before.files, name))
+      and every job: JobId {
+        @position(job, name) == before.position_after(call, job, name)
+      }
   }
     and @deputies.get(call.job) is some(deputy)
     and before.deputies.get(call.job) is some(earlier)
     and if before.must_wait(call) {
       identical(deputy, earlier)
     } else {
-      deputy.has_performed(call, earlier, before.files)
-        and before.is_right_answer(call, deputy.last_answer)
+      deputy.has_performed(call, earlier) and before.is_right_answer(call, deputy.last_answer)
     }
 }
 
-spec fn Deputy.has_performed(self, call: Call, before: Deputy, files: Files) -> Bool {
+spec fn Deputy.has_performed(self, call: Call, before: Deputy) -> Bool {
   printed: [Text] = if call.request is :print(line) { [line] } else { [] }
   @next_call == call.number + 1
     and @output == before.output + printed
     and (if call.request is :exit { @status is :finished(_) } else { @status is :running })
-    and every file: Text {
-      is_read = call.request == :read_line(file) and before.next_line(files, file) is not none
-      @position(file) == before.position(file) + if is_read { 1 } else { 0 }
-    }
 }
 
 pub fn Home.add_deputy(edit self, job: JobId) {

@@ -43,7 +43,10 @@ fn Model.perform(edit self, index: Int) -> Bool {
         position += 1
       }
     }
-    :write(file) => @files[file] = [text]
+    :write(file) => {
+      @files[file] = [text]
+      for edit each in @jobs { each.positions[file] = 0 }
+    }
     :append(file) => @files.get_or_insert(file, []).push(text)
     :send(pipe) => @pipes[pipe].push(text)
     :receive(pipe) => {
@@ -54,7 +57,7 @@ fn Model.perform(edit self, index: Int) -> Bool {
     :exit => {}
   }
 
-  job.done += 1
+  @jobs[index].done += 1
   true
 }
 
