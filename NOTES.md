@@ -20,9 +20,6 @@
 - **May a guest slow a host's own jobs?** Here it may, since a host judges by the moving job's time
   alone. A 2GB guest on a 500MB machine made its owner's job take 1036s in place of 150s. A host
   could instead count that loss against the saving, or refuse a guest that doesn't fit.
-- **Should `write` send a file's readers back to its start?** Here each job keeps its position, so
-  `write`, `read`, `write`, `read` gives an empty line the second time. Starting again would let a
-  file hold a value that jobs read more than once.
 
 ## Rules that must always hold
 1. Each of my job's file operations takes effect once, and in order, even across a move.
@@ -34,6 +31,7 @@
 7. A job that waits for a pipe gets the line that's due to it, once, and carries on, however it has
    moved and however late or often the network delivers messages.
 8. No job waits for ever for the answer to a call that its home has performed.
+9. After a `write`, each job's next `read` of that file gives its first line.
 
 ## Other rules
 - Computing jobs share a processor equally. If a host's jobs need n times its memory, it's n times

@@ -53,7 +53,7 @@ is a comment. Settings in brackets are optional, and are shown with their defaul
 | `compute TIME` | Work that takes this long on an idle machine of speed 100% |
 | `grow SIZE` | Takes more memory, which makes a move dearer |
 | `write FILE TEXT`, `append FILE TEXT` | Replaces the file with one line, or adds one |
-| `read FILE` | Reads the job's next line of the file |
+| `read FILE` | Reads the job's next line of the file. A `write` to the file, by any job, sends every job back to its first line |
 | `send PIPE TEXT`, `receive PIPE` | Passes a line between jobs with the same home. `receive` waits |
 | `print TEXT` | Adds a line to the job's output |
 | `repeat N`, some steps, and `end` | A loop, which may be nested |
@@ -94,6 +94,8 @@ Proved of one host, for any event that it's given (`Host.handle` in src/host.ste
   and a print adds one line to its output. Nothing else changes a file. Each copy of the latest call
   gets the same answer, unless the job was stopped. A host sends a call only for a process that's
   making it, and only to that job's home.
+- **Reading.** A write that's performed puts every job at the start of that file, and a read that
+  finds a line moves its job on by one. Nothing else moves a job, and none is past a file's end.
 - **Stops.** A stop for a running job takes effect as its home is given it, and touches no other
   job's deputy. The job stays stopped, and its calls change no file, pipe or output.
 - **Moves.** Each image carries a move that's for that job, from this host and to the host that it's

@@ -28,26 +28,27 @@ pub data Deputy {
   next_call: Size = 0,
   // A job has one call open at a time, so this is the only answer that it can still be missing.
   last_answer: Answer = :done,
-  lines_read: Map<Text, Size> = Map(),
   output: List<Text> = [],
 }
 
 pub type Files = Map<Text, List<Text>>
 
+// Each file has its readers' positions, so that a write can drop them all at once.
+type Positions = Map<Text, Map<JobId, Size>>
+
 pub type Home {
   pub readonly files: Files,
   pub readonly pipes: Map<Text, Deque<Text>> = Map(),
   pub readonly deputies: Map<JobId, Deputy> = Map(),
+  lines_read: Positions = Map(),
 }
   // No job's position is past the end of a file, where it would miss the lines that come next.
   claim every job: JobId {
     every file: Text { @position(job, file) <= lines_of(@files, file).size }
   }
 
-  // Only a job's call changes a file or a pipe.
-  claim every method except [serve] {
-    identical(@files, old @files) and identical(@pipes, old @pipes)
-  }
+  // Only a job's call changes a file, a position in one or a pipe.
+  claim every method except [serve] { @has_same_files(old self) and identical(@pipes, old @pipes) }
 
   // Nothing revives a stopped job.
   claim every method {
@@ -108,8 +109,13 @@ pub spec fn pipe_after(request: Request, name: Text, lines: [Text]) -> [Text] {
 
 // How many lines of a file the job has read since that was last written.
 spec fn Home.position(self, job: JobId, file: Text) -> Int {
-  deputy = @deputies.get(job) else return 0
-  deputy.lines_read.get(file) else 0
+  readers = @lines_read.get(file) else return 0
+  readers.get(job) else 0
+}
+
+// True if the files are the same, and so is each job's position in each.
+pub spec fn Home.has_same_files(self, other: Home) -> Bool {
+  identical(@files, other.files) and identical(@lines_read, other.lines_read)
 }
 
 spec fn Home.next_line(self, job: JobId, file: Text) -> Text? {
@@ -158,9 +164,7 @@ pub spec fn Home.differs_only_in(self, other: Home, a: JobId, b: JobId) -> Bool 
 }
 
 pub spec fn Home.changes_only_deputy(self, job: JobId, before: Home) -> Bool {
-  identical(@files, before.files)
-    and identical(@pipes, before.pipes)
-    and @differs_only_in(before, job, job)
+  @has_same_files(before) and identical(@pipes, before.pipes) and @differs_only_in(before, job, job)
 }
 
 // True if a call is a `receive` that's due, from a pipe that's empty.
@@ -259,8 +263,11 @@ pub fn Home.serve(edit self, call: Call, now: Millis) -> Outcome {
 
   var answer = Answer.done
   match call.request {
-    :read_line(file) => answer = :line(deputy.read_line(@files, file))
-    :write(file, line) => @files[file] = [line]
+    :read_line(file) => answer = :line(read_line(@files, edit @lines_read, call.job, file))
+    :write(file, line) => {
+      @files[file] = [line]
+      _ = @lines_read.swap_remove(file)
+    }
     :append(file, line) => @files.get_or_insert(file, []).push(line)
     :send(pipe, line) => @pipes.get_or_insert(pipe, Deque()).push_back(line)
     :receive(pipe) => {
@@ -278,9 +285,9 @@ pub fn Home.serve(edit self, call: Call, now: Millis) -> Outcome {
 }
 
 // Returns the job's next line of the file, or an empty one if there isn't one yet.
-fn Deputy.read_line(edit self, files: Files, file: Text) -> Text {
+fn read_line(files: Files, edit lines_read: Positions, job: JobId, file: Text) -> Text {
   lines = files.get(file) else return ""
-  edit position = @lines_read.get_or_insert(file, 0)
+  edit position = lines_read.get_or_insert(file, Map()).get_or_insert(job, 0)
   line = lines.get(position) else return ""
   position += 1
   line

@@ -41,6 +41,17 @@ test "a repeated read gives the same line, and each job has its own position" {
   expect home.ask(bob, 1, :read_line("missing")) == :answered(:line(""))
 }
 
+test "a write sends every reader back, but a repeated read still gets its first answer" {
+  var home = two_jobs()
+  for number in 0..2 { _ = home.ask(ann, number, :read_line("in")) }
+  _ = home.ask(bob, 0, :write("in", "new"))
+  expect home.ask(ann, 1, :read_line("in")) == :answered(:line("two"))
+  expect home.ask(ann, 2, :read_line("in")) == :answered(:line("new"))
+
+  _ = home.ask(bob, 0, :write("in", "new"))
+  expect home.ask(ann, 3, :read_line("in")) == :answered(:line(""))
+}
+
 test "a pipe gives each message out once, in order" {
   var home = two_jobs()
   expect home.ask(bob, 0, :receive("p")) == :waiting

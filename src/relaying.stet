@@ -89,7 +89,7 @@ fn wake_reader(
   claim queue.all_distinct(parked => parked.call.job)
     and every parked in queue { own.must_wait(parked.call) }
   claim queue == (old queue).filter(parked => own.must_wait(parked.call))
-  claim identical(own.files, old own.files)
+  claim own.has_same_files(old own)
   claim if (old queue).first_where(parked => parked.call.request == :receive(pipe)) is some(first)
       and (old own).in_pipe(pipe).first() is some(line) {
     result is some((reader, answer))
