@@ -566,3 +566,32 @@ test "a repeated copy of a write doesn't send a reader back" with scenarios {
     """
   expect_report(input, stdout)
 }
+
+// Outages.
+
+test "a job isn't sent where its home can't be reached" with scenarios {
+  input = """
+    host a speed 25%
+    host b
+    host c speed 400%
+    outage a c from 0s to 1h
+    job j home a
+      compute 4s
+    end
+    """
+  stdout = """
+    job j
+         0.000s  started at home on a
+         1.006s  left for b, to save about 0.375s at a cost of 0.013s
+         1.019s  arrived on b
+         4.771s  finished
+
+    job    moves    took  with no moves  result
+    j          1  4.771s        16.001s  gained 11.230s
+    total                                gained 11.230s
+
+    network: 58 messages sent, 0 duplicated, 17 lost
+
+    """
+  expect_report(input, stdout)
+}
