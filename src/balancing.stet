@@ -84,13 +84,17 @@ fn Host.make_offer(edit self, move: Move) {
 
 // A host that declines says nothing. Its next report shows why.
 fn Host.consider(edit self, offer: Offer) {
+  claim every packet in @outbox {
+    (old @outbox).has(packet) or @may_accept(:offer(offer), packet)
+  }
+
   job = offer.prospect.job
   if @find_resident(job) is not none { return }
   here = @site(@id, @report(), job, offer.home)
   link = @wiring.between(offer.origin.host, @id)
   if placement.weigh(offer.prospect, offer.origin, here, link) is none { return }
   @reserve(job, offer.prospect.memory)
-  @send(offer.origin.host, :accept(job, @report()))
+  @outbox.push(Packet { from: @id, to: offer.origin.host, message: :accept(job, @report()) })
 }
 
 // The job may have grown since the offer, or its host may have emptied, so this weighs it again.

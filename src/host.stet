@@ -1,6 +1,6 @@
 // The rules that each workstation follows. A host knows only its own state and the events that it's
 // given, and all that it can do is send packets.
-part balancing, custody, relaying, transfers, whole_club
+part balancing, custody, relaying, silence, transfers, whole_club
 
 import ./habits { Habits }
 import ./home { Answer, Call, Files, Home, pipe_after }
@@ -43,6 +43,7 @@ pub type Host {
   leaving: List<Leaving> = [],
   parked: List<Parked> = [],
   outbox: List<Packet<Message>> = [],
+  last_message: Map<HostId, Millis> = Map(),  // when each host was last heard from
 
   // A host has no peers and no reviews until it joins a club.
   peers: List<HostId> = [],
@@ -91,6 +92,13 @@ pub type Host {
   claim every method except [handle, send_calls, send_images] {
     every packet in @outbox {
       (old @outbox).has(packet) or packet.message is not :call(_) | :image(_)
+    }
+  }
+
+  // Only an offer leads to an acceptance.
+  claim every method except [handle, receive, consider] {
+    every packet in @outbox {
+      (old @outbox).has(packet) or packet.message is not :accept(_, _)
     }
   }
 
@@ -163,6 +171,18 @@ pub fn Host.handle(edit self, now: Millis, take event: Event) -> List<Packet<Mes
   // A call is sent only for a process that's making it, and only to that job's home.
   claim every packet in result { @is_current(packet) }
 
+  // A host accepts no job while it's cut off from that job's home.
+  claim every packet in result {
+    packet.message is not :accept(_, _)
+      or (old event is :message(_, message) and @may_accept(message, packet))
+  }
+
+  // It judges that by the real time, and by when each host's last message really came.
+  claim @now == now and every other: HostId {
+    is_sender = old event is :message(from, _) and from == other
+    @last_message.get(other) == if is_sender { some(now) } else { (old @last_message).get(other) }
+  }
+
   // Each copy of a job's latest call is answered, once that has been performed.
   claim if old event is :message(from, :call(call)) and @home.owes_answer(call) {
     has_answer(result, from, call)
@@ -217,7 +237,10 @@ pub fn Host.handle(edit self, now: Millis, take event: Event) -> List<Packet<Mes
       @residents.push(Resident { process })
     }
     :stop(job) => @stop(job)
-    :message(from, message) => @receive(from, message)
+    :message(from, message) => {
+      @last_message[from] = now
+      @receive(from, message)
+    }
     :alarm => {}
   }
 
@@ -251,7 +274,7 @@ pub fn Host.running_jobs(self) -> List<JobId> { @residents.map(resident => resid
 
 fn Host.send(edit self, to: HostId, take message: Message) {
   proved require @may_send(Packet { from: @id, to, message })
-  proved require message is not :call(_) | :image(_)
+  proved require message is not :call(_) | :image(_) | :accept(_, _)
 
   @outbox.push(Packet { from: @id, to, message })
 }
@@ -282,6 +305,9 @@ fn Host.receive(edit self, from: HostId, take message: Message) {
   }
 
   claim @has_taken_in(old message, old @arrivals)
+  claim every packet in @outbox {
+    (old @outbox).has(packet) or @may_accept(old message, packet)
+  }
 
   match take message {
     :call(call) => @serve(call, from)

@@ -318,6 +318,70 @@ test "only the acceptance of the open offer moves a job" {
   expect host.running_jobs() == [bob]
 }
 
+// Hosts that are cut off. Here `there` is a job's home, and `beyond` is a third host.
+
+const beyond = HostId(2)
+
+fn host_of_three(id: HostId, speed: machine.Speed = 100) -> Host {
+  var host = Host(id, Machine { speed }, Wiring {}, Map())
+  host.join([here, there, beyond].filter(peer => peer != id))
+  host
+}
+
+// A host that has just taken in ann from her home.
+fn host_with_guest(take script: List<Step>) -> Host {
+  var home = idle_host(there), host = host_of_three(here)
+  home.start_job(0, ann, script)
+  _ = host.hear(there, home.push_out(ann, here))
+  host
+}
+
+// One of each kind that draws no reply.
+fn idle_talk() -> List<Message> {
+  trip = Trip { job: cy, number: 1 }
+  [
+    call(cy, 0, :exit),
+    :answer(cy, 0, :done),
+    :stopped([cy]),
+    :report(quiet_report()),
+    :accept(cy, quiet_report()),
+    :arrived(trip),
+  ]
+}
+
+// A fast host beyond, whose last message from `there` came `age` before 5s, if any did.
+fn host_that_heard(age: Millis?, take message: Message) -> Host {
+  var host = host_of_three(beyond, speed: 400)
+  if age is some(time) { _ = host.handle(5000 - time, :message(there, message)) }
+  host
+}
+
+test "a host accepts a job only if it has had some message from its home in the last 2s" {
+  (age, is_cut_off) = each<(Millis?, Bool)>((0, false), (2000, false), (2001, true), (none, true))
+  var host = host_that_heard(age, each(idle_talk()))
+
+  // A job's own home has just been heard, and no host is cut off from itself.
+  (from, home) = each((here, there), (there, there), (here, beyond))
+  :offer(usual) = offer_of(ann) else panic("it's an offer")
+  offer = Offer { ..usual, home, origin: Site { ..usual.origin, host: from } }
+  sent = host.handle(5000, :message(from, :offer(offer)))
+  is_refused = is_cut_off and from != there and home == there
+  expect sent.any(packet => packet.message is :accept(_, _)) == not is_refused
+  expect host.reserved() == if is_refused { List<JobId>() } else { [ann] }
+}
+
+test "a host whose report shows it cut off from a job's home is offered that job only by its home" {
+  (age, is_cut_off) = each<(Millis?, Bool)>((2000, false), (2001, true), (none, true))
+  var peer = host_that_heard(age, :stopped([cy]))
+  [report, _] = peer.handle(5000, :alarm) else panic("it sends each peer a report, and no more")
+
+  var away = host_with_guest([long_work]), home = host_of_three(there)
+  home.start_job(0, bob, [long_work])
+  expect away.handle(5003, :message(beyond, report.message)).any(each => each.message is :offer(_))
+    == not is_cut_off
+  expect home.handle(5003, :message(beyond, report.message)).any(each => each.message is :offer(_))
+}
+
 // Readers and a writer who share a pipe, in a club where jobs move at random, and any message can
 // be lost, or can arrive at any later time and any number of times.
 

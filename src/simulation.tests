@@ -192,6 +192,35 @@ test "a machine that's cut off is passed over for one that can be reached" {
   expect simulation.route(first)[0] == 2
 }
 
+// Returns the statements and speeds of three to six hosts. No two are alike, and h0 is the slowest.
+fn hosts_of_all_speeds(edit rng: random.Rng) -> (Text, List<Int>) {
+  var speeds: List<Int> = [150, 225, 340, 510, 765], text = ""
+  rng.shuffle(edit speeds)
+  speeds = [100] + speeds[..rng.between(2, 5)]
+  for host, speed in speeds { text += "host h{host} speed {speed}%\n" }
+  (text, speeds)
+}
+
+test "a job keeps off the hosts that can't hear its home, and gets the best of the rest" (
+  seed: u32,
+) {
+  var rng = random.new(seed), in_touch: List<Int> = [0]
+  (hosts, speeds) = hosts_of_all_speeds(edit rng)
+  var text = hosts
+  for host in 1..speeds.size {
+    if rng.below(2) == 0 {
+      in_touch.push(host)
+    } else {
+      text += "outage h0 h{host} from 0s to 1h\n"
+    }
+  }
+
+  text += "job j home h0 start {rng.below(3000)}ms\ncompute 20s\nend"
+  route = [0] + run_text(text, limit: 25_000).route(first)
+  expect route.all(host => in_touch.has(host))
+  expect route.last() == in_touch.max_by(host => speeds[host])
+}
+
 fn Simulation.run_until(edit self, time: Millis) {
   while @now < time { @step() }
 }

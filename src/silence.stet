@@ -1,0 +1,13 @@
+// Notices outages. A host is cut off from another if it has had no message from it for a while.
+part of host
+
+// True if the other host is this one, or a message of any kind came from it in the last 2s.
+spec fn Host.is_in_touch(self, other: HostId) -> Bool {
+  other == @id or (@last_message.get(other) is some(at) and @now - at <= 2000)
+}
+
+// True unless the packet accepts a job that `message` didn't offer, or whose home is out of touch.
+spec fn Host.may_accept(self, message: Message, packet: Packet<Message>) -> Bool {
+  :accept(job, _) = packet.message else return true
+  message is :offer(offer) and offer.prospect.job == job and @is_in_touch(offer.home)
+}
