@@ -10,10 +10,9 @@
 - **May a host read ahead in a job's script?** Here it may not, since a real one couldn't. It
   estimates from what the job has done, so a move can turn out to lose time.
 - **Should hosts work around an outage?** Here they don't. A job that's cut off from its home waits
-  at its next call until the link is back, even if a third host could reach both. It can also be
-  sent to such a place by way of a third host, so a 4s job can take an hour. Hosts could instead
-  report who has gone silent, and move jobs to where home can be heard. That would cost needless
-  moves in short outages and on lossy links.
+  at its next call until the link is back, even if a third host could reach both. Hosts could instead
+  move it to where home can be heard. That would cost needless moves in short outages and on lossy
+  links.
 - **Should a move that meets an outage be called off?** Here the job stays frozen until its image
   gets through, so a 5s job can take an hour. The sender can't just resume it, since the image may
   have arrived. Calling it off safely would need the two hosts to agree by way of a third.
@@ -32,6 +31,7 @@
    moved and however late or often the network delivers messages.
 8. No job waits for ever for the answer to a call that its home has performed.
 9. After a `write`, each job's next `read` of that file gives its first line.
+10. No host accepts my job while it's cut off from my home.
 
 ## Other rules
 - Computing jobs share a processor equally. If a host's jobs need n times its memory, it's n times

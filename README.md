@@ -75,6 +75,9 @@ a half hours take about four seconds.
   against its real load. Coming home is a move like any other.
 - **Moving** (src/transfers.stet). The sender freezes the process, and sends its image until that's
   acknowledged.
+- **Outages** (src/silence.stet). A host is *cut off* from another if it has had no message from it
+  in the last 2s, or none yet, and its reports say so. It accepts no job whose home it's cut off
+  from. While its latest report shows that, only the home itself offers it such a job.
 
 src/simulation.stet drives the hosts over src/network.stet.
 
@@ -102,6 +105,8 @@ Proved of one host, for any event that it's given (`Host.handle` in src/host.ste
   sent to. The move's estimated saving is above its cost, and its cost is at least the time that the
   link needs to carry the memory that the job has as it leaves. For a job that has asked to exit,
   the saving is at most the estimated time of that one call.
+- **Outages.** A host sends an acceptance only for the job that it has just been offered, and only
+  if it is the home that the offer names, or has had a message from that in the last 2s.
 - **Pipes.** Each line is given out once, oldest first, and none is left in a pipe while a reader
   waits. It goes to the reader whose call reached home first, at home if that's running there.
 - **Keeping a process.** A host holds a process at the same call until that call is answered, the

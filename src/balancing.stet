@@ -10,8 +10,13 @@ const review_period = 500
 // A report or a reservation lapses if it isn't renewed for this long.
 const memory_span = 4 * review_period
 
-// `expected` has the jobs that the host has accepted, but which haven't arrived.
-pub data Report { machine: Machine, running: Load, expected: List<Reservation> }
+pub data Report {
+  machine: Machine,
+  running: Load,
+  expected: List<Reservation>,  // the jobs that the host has accepted, but which haven't arrived
+  cut_off_from: Frozen<Set<HostId>> = Frozen.of(Set()),  // Every peer keeps this, so it's shared.
+}
+
 pub data Reservation { job: JobId, memory: Megabytes, until: Millis }
 pub data Offer { prospect: Prospect, home: HostId, origin: Site }
 
@@ -89,7 +94,7 @@ fn Host.consider(edit self, offer: Offer) {
   }
 
   job = offer.prospect.job
-  if @find_resident(job) is not none { return }
+  if @find_resident(job) is not none or @is_cut_off(offer.home) { return }
   here = @site(@id, @report(), job, offer.home)
   link = @wiring.between(offer.origin.host, @id)
   if placement.weigh(offer.prospect, offer.origin, here, link) is none { return }
@@ -118,7 +123,11 @@ fn Host.weigh(self, resident: Resident, here: Site, peer: HostId, report: Report
     @justifies(move, resident.process) and move.to == peer
   }
 
-  there = @site(peer, report, resident.process.job, resident.process.home)
+  // An offer from a job's home would itself put the peer in touch with that.
+  home = resident.process.home
+  if home != @id and report.cut_off_from.value.has(home) { return none }
+
+  there = @site(peer, report, resident.process.job, home)
   prospect = resident.prospect(resident.habits.forecast(peer), here)
   placement.weigh(prospect, here, there, @wiring.between(@id, peer))
 }
@@ -126,7 +135,8 @@ fn Host.weigh(self, resident: Resident, here: Site, peer: HostId, report: Report
 fn Host.report(self) -> Report {
   var running = Load {}
   for resident in @residents { running = running.plus(resident.load()) }
-  Report { machine: @machine, running, expected: @expected }
+  cut_off_from = Frozen.of(Set.of(@peers.filter(peer => @is_cut_off(peer))))
+  Report { machine: @machine, running, expected: @expected, cut_off_from }
 }
 
 // How a job would find the host that made this report.

@@ -1,6 +1,16 @@
 // Notices outages. A host is cut off from another if it has had no message from it for a while.
 part of host
 
+const longest_silence = 2000
+
+fn Host.is_cut_off(self, other: HostId) -> Bool {
+  claim result == not @is_in_touch(other)
+
+  if other == @id { return false }
+  at = @last_message.get(other) else return true
+  @now - at > longest_silence
+}
+
 // True if the other host is this one, or a message of any kind came from it in the last 2s.
 spec fn Host.is_in_touch(self, other: HostId) -> Bool {
   other == @id or (@last_message.get(other) is some(at) and @now - at <= 2000)

@@ -145,20 +145,25 @@ test "a job with steady habits isn't kept where lost calls cost more than it sav
 const ladder = "host a\nhost b speed 200%\nhost c speed 400%\n"
 
 test "a job that has strayed far from home comes nearer to make its last call" {
-  simulation = run_text(ladder + "link a c latency 10m\njob j home a\ncompute 20s\nend")
-  expect simulation.now < 8000 and simulation.route(first) == [1, 2, 1]
+  // Until a's first message has reached it, c accepts none of a's jobs.
+  simulation = run_text(ladder + "link a c latency 10m\njob j home a start 10m\ncompute 20s\nend")
+  expect simulation.now < 600_000 + 8000 and simulation.route(first) == [1, 2, 1]
 }
 
 test "however bad a link to home is, a job with a good way round loses little on each call" {
-  delay = "{each("latency", "jitter")} {each("2ms", "200ms", "1s", "20s", "1h")}"
-  club = ladder + "link a c {delay} loss {each(0, 90, 99)}%\n"
+  set_time_limit(120s)
+  delay = each(2, 200, 1000, 20_000, 3_600_000)
+  club = ladder + "link a c {each("latency", "jitter")} {delay}ms loss {each(0, 90, 99)}%\n"
   calls = each("read f", "append f x", "print x", "send p x\ncompute 4s\nreceive p")
-  simulation =
-    run_text(club + "job j home a\nrepeat 3\ncompute 10s\n{calls}\nend\ncompute 10s\nend")
+
+  // A job that starts at once may find c cut off from a, and never get there.
+  start = each(0, delay)
+  job = "job j home a start {start}ms\nrepeat 3\ncompute 10s\n{calls}\nend\ncompute 10s\nend"
+  simulation = run_text(club + job, limit: start + patience)
 
   // On b, all of its computing would take half as long as at home.
   on_b = 20_000 + 3 * 2000 * calls.count("compute")
-  expect simulation.now < on_b + 2000 * simulation.deputy(first).next_call
+  expect simulation.now - start < on_b + 2000 * simulation.deputy(first).next_call
 }
 
 test "a job that has run its whole script isn't carried home just to exit" {
