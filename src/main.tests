@@ -595,3 +595,69 @@ test "a job isn't sent where its home can't be reached" with scenarios {
     """
   expect_report(input, stdout)
 }
+
+test "a job waits if no host can hear its home" with scenarios {
+  input = """
+    host a
+    host b speed 400%
+    host c speed 300%
+    outage a b from 3s to 30s
+    outage a c from 3s to 30s
+    job j home a
+      repeat 12
+        compute 1s
+        write f $round
+      end
+    end
+    """
+  stdout = """
+    job j
+         0.000s  started at home on a
+         1.006s  left for b, to save about 0.375s at a cost of 0.013s
+         1.019s  arrived on b
+        31.168s  finished
+
+    file f on a
+      | 12
+
+    job    moves     took  with no moves  result
+    j          1  31.168s        12.025s  lost 19.143s
+    total                                 lost 19.143s
+
+    network: 460 messages sent, 0 duplicated, 278 lost
+
+    """
+  expect_report(input, stdout)
+}
+
+test "an outage changes nothing in a club of two hosts" with scenarios {
+  input = """
+    host a
+    host b speed 400%
+    outage a b from 3s to 30s
+    job j home a
+      repeat 12
+        compute 1s
+        write f $round
+      end
+    end
+    """
+  stdout = """
+    job j
+         0.000s  started at home on a
+         1.006s  left for b, to save about 0.375s at a cost of 0.013s
+         1.019s  arrived on b
+        31.168s  finished
+
+    file f on a
+      | 12
+
+    job    moves     took  with no moves  result
+    j          1  31.168s        12.025s  lost 19.143s
+    total                                 lost 19.143s
+
+    network: 213 messages sent, 0 duplicated, 170 lost
+
+    """
+  expect_report(input, stdout)
+}

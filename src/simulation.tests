@@ -230,6 +230,40 @@ fn Simulation.run_until(edit self, time: Millis) {
   while @now < time { @step() }
 }
 
+const pulled_cable = "host a\nhost b speed 400%\nhost c speed 300%\noutage a b from 3s to 1h\n"
+const sixty_appends = "job j home a\nrepeat 60\ncompute 1s\nappend f $round\nend\nend\n"
+
+fn counting_to(last: Size) -> List<Text> { List.filled_by(last, index => "{index + 1}") }
+
+test "a job goes round a broken link, and not to a faster host whose link is broken too" {
+  others = each("", "host d speed 800%\noutage a d from 0s to 1h\n")
+  simulation = run_text(pulled_cable + others + sixty_appends, limit: 30_000)
+  expect simulation.route(first) == [1, 2] and simulation.deputy(first).status is :finished(_)
+  expect simulation.hosts[0].home.files["f"] == counting_to(60)
+}
+
+test "a job that's computing stays through an outage, and goes round it to exit" {
+  simulation = run_text(pulled_cable + "job j home a\ncompute 40s\nend", limit: 15_000)
+  [there, onward] = simulation.travels(first) else panic("it moves twice")
+  expect simulation.route(first) == [1, 2] and simulation.deputy(first).status is :finished(_)
+
+  // It computes at home until it leaves, and does the rest on b.
+  expect there.arrived is some(at) and onward.left >= at + (40_000 - there.left) / 4
+}
+
+test "a job that has gone round a broken link can be stopped" {
+  var simulation =
+    Simulation(scenario.parse(pulled_cable + sixty_appends + "stop j at 10s"), :share_jobs, 1)
+  simulation.run_until(9900)
+  expect simulation.hosts[2].running_jobs() == [first]
+  simulation.run_until(10_000)
+  written = simulation.hosts[0].home.files["f"]
+  expect 9 <= written.size <= 30 and written == counting_to(written.size)
+  simulation.run_until(12_000)
+  expect simulation.deputy(first).status == :stopped(10_000)
+  expect simulation.hosts[0].home.files["f"] == written and simulation.hosts[2].running_jobs() == []
+}
+
 test "a job that can't hear its stop runs on, writes nothing, and ends when the link is back" {
   club = far_and_fast + "outage a b from 5s to 8s\n"
   job = "job j home a\nrepeat 999\ncompute 1s\nappend f $round\nend\nend\nstop j at 6s"
