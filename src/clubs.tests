@@ -5,7 +5,7 @@ import random
 // Even the slowest club needs only a few minutes, unless its test gives another limit.
 pub const patience = 30 * 60_000
 
-fn random_link(edit rng: random.Rng) -> Text {
+pub fn random_link(edit rng: random.Rng) -> Text {
   // The longest jitter lets a copy of a message turn up after the job has moved several times.
   jitter = rng.choice([0, 5, 50, 1500]) else 0
   bandwidth = rng.choice([20, 100, 1000]) else 100

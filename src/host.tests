@@ -382,6 +382,54 @@ test "a host whose report shows it cut off from a job's home is offered that job
   expect home.handle(5003, :message(beyond, report.message)).any(each => each.message is :offer(_))
 }
 
+// Has the host review its jobs, with a fresh report from an idle host beyond that's just like it.
+// Returns true if it makes an offer, which that host then accepts.
+fn Host.is_offer_accepted_at(edit self, now: Millis) -> Bool {
+  var peer = host_of_three(beyond)
+  _ = peer.handle(now, :message(there, :stopped([cy])))
+  sent = @handle(now, :message(beyond, :report(peer.report())))
+  offer = sent.first_where(packet => packet.message is :offer(_)) else return false
+  expect offer.to == beyond and peer.hear(here, offer.message) is [(_, :accept(_, _))]
+  true
+}
+
+fn equal_report() -> Report { Report { ..quiet_report(), machine: Machine {} } }
+
+fn any_waiting_script() -> List<Step> {
+  each<List<Step>>([], [:call(:receive("p"))], [:call(:append("f", "x"))], [:call(:read_line("f"))])
+}
+
+test "a call on a host that's cut off is expected to take as long again as the silence" {
+  now = each(2000, 2001, 5000, 60_000)
+  var host = host_with_guest(any_waiting_script())
+  expect host.is_offer_accepted_at(now) == (now > 2000)
+  _ = host.hear(beyond, :accept(ann, equal_report()))
+
+  // From beyond, the call would take 6ms.
+  expect host.departures.map(each => (each.move.saving, each.move.cost))
+    == if now > 2000 { [(now - 6, 103)] } else { List<(Millis, Millis)>() }
+}
+
+test "a job that's cut off stays until the silence outweighs the cost of its move" {
+  // A job of 500MB takes 5003ms to move.
+  now = each(5009, 5010)
+  var host = host_with_guest([:grow(490)] + any_waiting_script())
+  expect host.is_offer_accepted_at(now) == (now == 5010)
+}
+
+test "silence doesn't move a job that's computing" {
+  var host = host_with_guest([long_work])
+  for now in 500..60_000 by 500 { expect not host.is_offer_accepted_at(now) }
+}
+
+test "silence counts for nothing once home is heard again, even after an offer" {
+  var host = host_with_guest(any_waiting_script())
+  expect host.is_offer_accepted_at(5000)
+  _ = host.hear(there, each(idle_talk()))
+  _ = host.hear(beyond, :accept(ann, equal_report()))
+  expect host.running_jobs() == [ann] and not host.is_offer_accepted_at(5500)
+}
+
 // Readers and a writer who share a pipe, in a club where jobs move at random, and any message can
 // be lost, or can arrive at any later time and any number of times.
 

@@ -1,5 +1,6 @@
 import random
 import ./clubs { patience }
+import ./links
 import ./report
 import ./scenario
 
@@ -410,6 +411,47 @@ fn checked_run(seed: Int) -> Simulation {
 test "the rules hold in any club" (seed: u32) {
   set_time_limit(120s)
   _ = checked_run(seed)
+}
+
+// True if the job is frozen, and its image has to cross one of the links that have broken for good.
+fn Simulation.is_frozen_by_outage(self, club: Scenario, job: JobId) -> Bool {
+  leg = @travels(job).last() else return false
+  link = links.Pair(leg.move.from, leg.move.to)
+  leg.arrived is none and club.outages.any(outage => outage.hosts == link and outage.from <= @now)
+}
+
+test "while one host can hear home, only a frozen job waits out an outage" (seed: u32) {
+  set_time_limit(120s)
+  var rng = random.new(seed)
+  (hosts, speeds) = hosts_of_all_speeds(edit rng)
+  var text = hosts + "network {clubs.random_link(edit rng)}\n"
+  refuge = rng.between(1, speeds.size - 1)
+  for host in 1..speeds.size {
+    if host != refuge {
+      text += "outage h0 h{host} from {rng.below(6000)}ms to 24h\n"
+    }
+  }
+
+  plans = List.filled_by(rng.between(1, 3), job => random_plan(edit rng, "j{job}"))
+  for job, plan in plans { text += "job j{job} home h0\n{plan.script}end\n" }
+  club = scenario.parse(text)
+  var simulation = Simulation(club, :share_jobs, seed)
+  jobs = List.filled_by(plans.size, index => JobId(index))
+  loop {
+    simulation.step_before()
+    for job in jobs { simulation.expect_one_copy(club, job) }
+    running = jobs.filter(job => simulation.deputy(job).status is :running)
+    if running.all(job => simulation.is_frozen_by_outage(club, job)) { break }
+  }
+
+  // Each call took effect once, including those that were waiting when their jobs moved.
+  for job in jobs {
+    (plan, deputy) = (plans[Int(job)], simulation.deputy(job))
+    log = simulation.written_by(club, job).log
+    simulation.expect_sound_travels(club, job)
+    expect log == plan.log[..log.size] and deputy.output == plan.output[..deputy.output.size]
+    if deputy.status is :finished(_) { expect log == plan.log and deputy.output == plan.output }
+  }
 }
 
 test "a run ends with its last job, and stops for jobs that have ended change nothing" (seed: u32) {
