@@ -9,10 +9,6 @@
   file does, and its two ends may then move anywhere.
 - **May a host read ahead in a job's script?** Here it may not, since a real one couldn't. It
   estimates from what the job has done, so a move can turn out to lose time.
-- **Should hosts work around an outage?** Here they don't. A job that's cut off from its home waits
-  at its next call until the link is back, even if a third host could reach both. Hosts could instead
-  move it to where home can be heard. That would cost needless moves in short outages and on lossy
-  links.
 - **Should a move that meets an outage be called off?** Here the job stays frozen until its image
   gets through, so a 5s job can take an hour. The sender can't just resume it, since the image may
   have arrived. Calling it off safely would need the two hosts to agree by way of a third.
@@ -32,6 +28,8 @@
 8. No job waits for ever for the answer to a call that its home has performed.
 9. After a `write`, each job's next `read` of that file gives its first line.
 10. No host accepts my job while it's cut off from my home.
+11. A move round an outage still saves more than it costs, by its estimate, and the call that was
+    waiting takes effect once.
 
 ## Other rules
 - Computing jobs share a processor equally. If a host's jobs need n times its memory, it's n times
@@ -45,7 +43,13 @@
   silent for 2s, and offer at most one every 500ms. An offer and its acceptance both have to get
   through, so on a link that loses 90% a job can take minutes to get away, or to get back.
 - Where a call home takes over 500ms, a job may move nearer while it waits for the answer. Once it
-  has asked to exit it moves for no other reason, though home may by then count it as finished.
+  has asked to exit it moves only for that, or to get round an outage, though home may by then count
+  it as finished.
+- A host isn't cut off until more than 2s after the last message, of any kind. Its "latest" report
+  is the last to arrive. Its first reports show it cut off from hosts that have yet to report.
+- A host takes in a job that it has accepted, even if it's cut off from the job's home by then.
+- A waiting call is expected to take the length of the silence, or the usual time of a call from
+  that host if that's longer. A move saves that, less the time of a call from the new host.
 - `read` gives an empty line if the file is missing or has no more lines. Each job keeps its own
   position in each file.
 - Pipes have no size limit. The reader whose call reached home first gets the next line.

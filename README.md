@@ -77,7 +77,13 @@ a half hours take about four seconds.
   acknowledged.
 - **Outages** (src/silence.stet). A host is *cut off* from another if it has had no message from it
   in the last 2s, or none yet, and its reports say so. It accepts no job whose home it's cut off
-  from. While its latest report shows that, only the home itself offers it such a job.
+  from. While its latest report shows that, only the home itself offers it such a job. If a job is
+  waiting for an answer on a host that's cut off from its home, that call is expected to take as
+  long again as the silence has lasted. That counts in the saving of a move to any host that can
+  hear home. Silence doesn't move a job that's computing, and counts for nothing once home is heard.
+
+A short outage or a lossy link can look like a broken one, and so cause a needless move. A job still
+waits out an outage if its host can reach no other that hears its home.
 
 src/simulation.stet drives the hosts over src/network.stet.
 
@@ -104,7 +110,8 @@ Proved of one host, for any event that it's given (`Host.handle` in src/host.ste
 - **Moves.** Each image carries a move that's for that job, from this host and to the host that it's
   sent to. The move's estimated saving is above its cost, and its cost is at least the time that the
   link needs to carry the memory that the job has as it leaves. For a job that has asked to exit,
-  the saving is at most the estimated time of that one call.
+  the saving is at most the estimated time of that one call: its usual time, or else the length of
+  home's silence, if the host is cut off from that.
 - **Outages.** A host sends an acceptance only for the job that it has just been offered, and only
   if it is the home that the offer names, or has had a message from that in the last 2s.
 - **Pipes.** Each line is given out once, oldest first, and none is left in a pipe while a reader
@@ -129,7 +136,8 @@ simulated time:
   gives the same output wherever it ran. The proofs follow a call by its number.
 - That the simulation gives each start, and each stop for a running job, to the job's home on time.
 - That the estimates are near the truth, and use the right loads and the right link's settings.
-- The offers, and that jobs spread out and come back.
+- The offers, and that jobs spread out, come back and go round an outage. That includes which home
+  an offer names, what a report says of silence, and when a silence counts toward a move.
 - The scenario reader, the timing, the report, and that a seed repeats it.
 
 Arithmetic and indexes that the compiler couldn't prove safe are checked at run time. So is each

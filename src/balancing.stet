@@ -55,7 +55,9 @@ fn Host.update_habits(edit self) {
     var habits = resident.habits
     habits.review(peers, (peer, stretch) => {
       there = @site(peer, @heard[peer].report, resident.process.job, resident.process.home)
-      placement.saving(resident.prospect(stretch, here), here, there) > 0
+
+      // A stretch outlasts a silence, so it's judged without one.
+      placement.saving(resident.prospect(stretch, here, silence: 0), here, there) > 0
     })
 
     @residents[index].habits = habits
@@ -79,8 +81,9 @@ fn Host.best_move(self) -> Move? {
 fn Host.make_offer(edit self, move: Move) {
   resident = @residents[@find_resident(move.job) else panic("a move is for a job that's here")]
   origin = @own_site(resident, @report())
-  prospect = resident.prospect(resident.habits.forecast(move.to), origin)
-  offer = Offer { prospect, home: resident.process.home, origin }
+  home = resident.process.home
+  prospect = resident.prospect(resident.habits.forecast(move.to), origin, @silence(home))
+  offer = Offer { prospect, home, origin }
 
   until = @now + @wiring.between(@id, move.to).timeout(0)
   @offer = OpenOffer { job: move.job, to: move.to, until }
@@ -120,7 +123,7 @@ fn Host.weigh(self, resident: Resident, here: Site, peer: HostId, report: Report
   claim if here.host == @id
       and here.home_link == @wiring.between(@id, resident.process.home)
       and result is some(move) {
-    @justifies(move, resident.process) and move.to == peer
+    @justifies(move, resident.process, @silence(resident.process.home)) and move.to == peer
   }
 
   // An offer from a job's home would itself put the peer in touch with that.
@@ -128,7 +131,7 @@ fn Host.weigh(self, resident: Resident, here: Site, peer: HostId, report: Report
   if home != @id and report.cut_off_from.value.has(home) { return none }
 
   there = @site(peer, report, resident.process.job, home)
-  prospect = resident.prospect(resident.habits.forecast(peer), here)
+  prospect = resident.prospect(resident.habits.forecast(peer), here, @silence(home))
   placement.weigh(prospect, here, there, @wiring.between(@id, peer))
 }
 
@@ -158,12 +161,14 @@ fn Host.own_site(self, resident: Resident, own_report: Report) -> Site {
 fn Resident.load(self) -> Load { Load { busy: @habits.busy, memory: @process.memory } }
 
 // A job is expected to repeat its stretch, unless it has already asked to exit.
-fn Resident.prospect(self, stretch: Activity, here: Site) -> Prospect {
+fn Resident.prospect(self, stretch: Activity, here: Site, silence: Millis) -> Prospect {
   ahead = if @process.state is :calling(:exit) { Activity {} } else { stretch }
+  prospect = Prospect { job: @process.job, memory: @process.memory, forecast: ahead }
 
-  // A stretch counts a call when it's answered. Where that takes longer than a review, the open
-  // call counts too, so that the job can move nearer to home rather than wait it out.
-  is_held_up = @process.state is :calling(_) and placement.call_time(here.home_link) > review_period
-  forecast = if is_held_up { ahead.plus(Activity { calls: 1 }) } else { ahead }
-  Prospect { job: @process.job, memory: @process.memory, forecast }
+  // A stretch counts a call when it's answered. Where that takes longer than a review, or home is
+  // silent, the open call counts too, so that the job can move rather than wait it out.
+  is_held_up = @process.state is :calling(_)
+    and (silence > 0 or placement.call_time(here.home_link) > review_period)
+  if not is_held_up { return prospect }
+  Prospect { ..prospect, forecast: ahead.plus(Activity { calls: 1 }), silence }
 }

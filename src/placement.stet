@@ -16,8 +16,10 @@ pub fn Activity.plus(self, other: Activity) -> Activity {
 // A host as one job would find it. `others` leaves out that job.
 pub data Site { host: HostId, machine: Machine, others: Load, home_link: Link }
 
-// A job that might move, and what it's expected to do.
-pub data Prospect { job: JobId, memory: Megabytes, forecast: Activity }
+// A job that might move, and what it's expected to do. If one of those calls is already waiting, on
+// a host that's cut off from the job's home, `silence` is how long that home has been silent.
+pub data Prospect { job: JobId, memory: Megabytes, forecast: Activity, silence: Millis = 0 }
+  where silence == 0 or forecast.calls > 0
 
 // Only this module can make a Move, and a process can't be sent without one.
 pub type Move {
@@ -48,7 +50,7 @@ pub fn weigh(prospect: Prospect, here: Site, there: Site, link: Link) -> Move? {
   // No job goes to a host where it would neither compute faster nor reach home sooner.
   claim if result is not none {
     there.work_rate(prospect.memory) > here.work_rate(prospect.memory)
-      or call_time(there.home_link) < call_time(here.home_link)
+      or call_time(there.home_link) < max(call_time(here.home_link), prospect.silence)
   }
 
   saved = saving(prospect, here, there)
@@ -58,7 +60,10 @@ pub fn weigh(prospect: Prospect, here: Site, there: Site, link: Link) -> Move? {
 }
 
 pub fn saving(prospect: Prospect, here: Site, there: Site) -> Millis {
-  here.time_for(prospect) - there.time_for(prospect)
+  // If the job stays, its waiting call takes as long again as the silence, unless that's less than
+  // any call takes from here.
+  held_up = max(prospect.silence - call_time(here.home_link), 0)
+  here.time_for(prospect) + held_up - there.time_for(prospect)
 }
 
 fn Site.time_for(self, prospect: Prospect) -> Millis {

@@ -43,6 +43,15 @@ test "an idle machine is no use if the job would swap there" {
   expect saving(job(1000, 0), crowded_home, small) == 3000 - 5000
 }
 
+test "silence lengthens one call, and never shortens it" {
+  other_peer = Site { ..idle_peer, host: HostId(2) }
+  expect saving(Prospect { ..job(0, 3), silence: 5000 }, idle_peer, other_peer) == 5000 - 20
+
+  // A call from here takes 20,002ms at best.
+  far = Site { ..idle_peer, home_link: Link { latency: 10_000 } }
+  expect saving(Prospect { ..job(0, 1), silence: 5000 }, far, other_peer) == 20_002 - 20
+}
+
 test "loss makes calls and transfers dearer" {
   lossy = Link { ..lan, loss: 50 }
   expect call_time(lossy) == 20 + 3 * 21 and transfer_time(lossy, 10) == 110 + 121

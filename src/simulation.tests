@@ -192,10 +192,8 @@ test "a move costs what its own link needs to carry the job as it has grown" {
 
 test "a machine that's cut off is passed over for one that can be reached" {
   club = far_and_fast + "host c speed 200%\noutage a b from 1s to 1h\n"
-
-  // The job goes on from c to b, and then can't tell its home of its exit until the outage ends.
-  simulation = run_text(club + "job j home a start 1s\ncompute 4s\nend", limit: 61 * 60_000)
-  expect simulation.route(first)[0] == 2
+  simulation = run_text(club + "job j home a start 1s\ncompute 4s\nend", limit: 5000)
+  expect simulation.route(first) == [2]
 }
 
 // Returns the statements and speeds of three to six hosts. No two are alike, and h0 is the slowest.

@@ -8,7 +8,9 @@ part of host
 pub data Trip { job: JobId, number: Size }
 
 pub data Image { process: Process, move: Move, number: Size } where number >= 1
-pub data Departure { at: Millis, move: Move, trip: Trip }
+
+// `silence` is how long the job's home had been silent, if the host was cut off from it.
+pub data Departure { at: Millis, move: Move, trip: Trip, silence: ProofOnly<Millis> }
 
 type Leaving { image: Image, send_at: Millis }
 
@@ -16,30 +18,33 @@ fn Image.trip(self) -> Trip { Trip { job: @process.job, number: @number } }
 
 // True if the move was weighed for this process as it is now, and for the link that it will take.
 // A job that's exiting has only that one call left to save time on.
-spec fn Host.justifies(self, move: Move, process: Process) -> Bool {
+spec fn Host.justifies(self, move: Move, process: Process, silence: Millis) -> Bool {
   move.job == process.job
     and move.from == @id
     and move.saving > move.cost
     and @wiring.between(@id, move.to).can_carry(process.memory, move.cost)
     and (process.state is not :calling(:exit)
-      or move.saving <= placement.call_time(@wiring.between(@id, process.home)))
+      or move.saving <= max(placement.call_time(@wiring.between(@id, process.home)), silence))
 }
 
 // True if the image's move is justified, and is the one that the report will show.
 spec fn Host.has_approved(self, image: Image) -> Bool {
-  @justifies(image.move, image.process) and any departure in @departures {
-    departure.trip == image.trip() and departure.move == image.move
+  any departure in @departures {
+    departure.trip == image.trip()
+      and departure.move == image.move
+      and @justifies(image.move, image.process, departure.silence)
   }
 }
 
 fn Host.depart(edit self, move: Move) {
   proved require @find_resident(move.job) is some(index)
-    and @justifies(move, @residents[index].process)
+    and @justifies(move, @residents[index].process, @silence(@residents[index].process.home))
 
   index = @find_resident(move.job) else panic("a move is for a job that's here")
   resident = @residents.remove(index)
   image = Image { process: resident.process, move, number: resident.moves + 1 }
-  @departures.push(Departure { at: @now, move, trip: image.trip() })
+  silence: ProofOnly<Millis> = proof_only(@silence(image.process.home))
+  @departures.push(Departure { at: @now, move, trip: image.trip(), silence })
   @leaving.push(Leaving { image, send_at: @now })
 }
 
