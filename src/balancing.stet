@@ -47,6 +47,7 @@ fn Host.review(edit self) {
 }
 
 fn Host.update_habits(edit self) {
+  if @residents.is_empty() { return }
   total = @report()
   peers = @heard.keys()
   for index in 0..@residents.size {
@@ -65,6 +66,7 @@ fn Host.update_habits(edit self) {
 }
 
 fn Host.best_move(self) -> Move? {
+  if @residents.is_empty() { return none }
   total = @report()
   var moves = List<Move>()
   for resident in @residents {

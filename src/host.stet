@@ -20,7 +20,7 @@ pub type Message =
   | offer(Offer)
   | accept(JobId, Report)
   | coming(Trip, Megabytes)  // renews a reservation during a long transfer
-  | image(Image)
+  | image(Box<Image>)        // It's boxed, since it would make every other message as large.
   | arrived(Trip)
 
 pub type Event = start(Process) | stop(JobId) | message(from: HostId, Message) | alarm

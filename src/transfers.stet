@@ -55,7 +55,7 @@ fn Host.send_images(edit self) {
     if leaving.send_at > @now { continue }
     to = leaving.image.move.to
     megabytes = leaving.image.process.memory
-    @outbox.push(Packet { from: @id, to, megabytes, message: :image(leaving.image) })
+    @outbox.push(Packet { from: @id, to, megabytes, message: :image(Box.of(leaving.image)) })
     leaving.send_at = @now + @wiring.between(@id, to).timeout(megabytes)
   }
 }
