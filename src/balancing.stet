@@ -125,7 +125,8 @@ fn Host.weigh(self, resident: Resident, here: Site, peer: HostId, report: Report
   claim if here.host == @id
       and here.home_link == @wiring.between(@id, resident.process.home)
       and result is some(move) {
-    @justifies(move, resident.process, @silence(resident.process.home)) and move.to == peer
+    @justifies(move, resident.process, @time_out_of_touch(resident.process.home))
+      and move.to == peer
   }
 
   // An offer from a job's home would itself put the peer in touch with that.

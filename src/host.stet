@@ -331,6 +331,7 @@ fn Host.work_rate(self) -> Work {
 }
 
 fn Host.compute_until(edit self, now: Millis) {
+  claim @now == now
   claim @running_jobs() == (old self).running_jobs()
 
   elapsed = now - @now

@@ -113,7 +113,7 @@ fn wake_reader(
 // A reader that's here won't ask again, so its answer mustn't go to a host that it has left.
 fn Host.answer_reader(edit self, reader: Parked, answer: Answer) {
   proved require @home.stands_by(reader.call.job, reader.call.number, answer)
-  claim @outbox == old @outbox + [@answer_for(reader, answer)]
+  claim identical(@outbox, old @outbox + [@answer_for(reader, answer)])
 
   is_here = @find_resident(reader.call.job) is not none
   to = if is_here { @id } else { reader.caller }

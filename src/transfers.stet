@@ -10,7 +10,7 @@ pub data Trip { job: JobId, number: Size }
 pub data Image { process: Process, move: Move, number: Size } where number >= 1
 
 // `silence` is how long the job's home had been silent, if the host was cut off from it.
-pub data Departure { at: Millis, move: Move, trip: Trip, silence: ProofOnly<Millis> }
+pub data Departure { at: Millis, move: Move, trip: Trip, silence: Millis }
 
 type Leaving { image: Image, send_at: Millis }
 
@@ -18,7 +18,7 @@ fn Image.trip(self) -> Trip { Trip { job: @process.job, number: @number } }
 
 // True if the move was weighed for this process as it is now, and for the link that it will take.
 // A job that's exiting has only that one call left to save time on.
-spec fn Host.justifies(self, move: Move, process: Process, silence: Millis) -> Bool {
+spec fn Host.justifies(self, move: Move, process: Process, silence: Int) -> Bool {
   move.job == process.job
     and move.from == @id
     and move.saving > move.cost
@@ -38,12 +38,16 @@ spec fn Host.has_approved(self, image: Image) -> Bool {
 
 fn Host.depart(edit self, move: Move) {
   proved require @find_resident(move.job) is some(index)
-    and @justifies(move, @residents[index].process, @silence(@residents[index].process.home))
+    and @justifies(
+      move,
+      @residents[index].process,
+      @time_out_of_touch(@residents[index].process.home),
+    )
 
   index = @find_resident(move.job) else panic("a move is for a job that's here")
   resident = @residents.remove(index)
   image = Image { process: resident.process, move, number: resident.moves + 1 }
-  silence: ProofOnly<Millis> = proof_only(@silence(image.process.home))
+  silence = @silence(image.process.home)
   @departures.push(Departure { at: @now, move, trip: image.trip(), silence })
   @leaving.push(Leaving { image, send_at: @now })
 }
