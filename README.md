@@ -112,8 +112,9 @@ Proved of one host, for any event that it's given (`Host.handle` in src/host.ste
   link needs to carry the memory that the job has as it leaves. For a job that has asked to exit,
   the saving is at most the estimated time of that one call: its usual time, or else the length of
   home's silence, if the host is cut off from that.
-- **Outages.** A host sends an acceptance only for the job that it has just been offered, and only
-  if it is the home that the offer names, or has had a message from that in the last 2s.
+- **Outages.** Each offer names its job's real home. A host sends an acceptance only for the job
+  that it has just been offered, and only if it is that home, or has had a message from it in the
+  last 2s.
 - **Pipes.** Each line is given out once, oldest first, and none is left in a pipe while a reader
   waits. It goes to the reader whose call reached home first, at home if that's running there.
 - **Keeping a process.** A host holds a process at the same call until that call is answered, the
@@ -136,8 +137,8 @@ simulated time:
   gives the same output wherever it ran. The proofs follow a call by its number.
 - That the simulation gives each start, and each stop for a running job, to the job's home on time.
 - That the estimates are near the truth, and use the right loads and the right link's settings.
-- The offers, and that jobs spread out, come back and go round an outage. That includes which home
-  an offer names, what a report says of silence, and when a silence counts toward a move.
+- The offers, and that jobs spread out, come back and go round an outage. That includes what a
+  report says of silence, which hosts are passed over for that, and when a silence counts.
 - The scenario reader, the timing, the report, and that a seed repeats it.
 
 Arithmetic and indexes that the compiler couldn't prove safe are checked at run time. So is each

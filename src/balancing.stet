@@ -31,6 +31,8 @@ pub fn Host.join(edit self, take peers: List<HostId>) {
 }
 
 fn Host.review(edit self) {
+  claim every packet in @outbox { (old @outbox).has(packet) or @is_current(packet) }
+
   @next_review = @now + review_period
   @expected.retain(reservation => reservation.until > @now)
   @update_habits()
@@ -81,6 +83,8 @@ fn Host.best_move(self) -> Move? {
 }
 
 fn Host.make_offer(edit self, move: Move) {
+  claim every packet in @outbox { (old @outbox).has(packet) or @is_current(packet) }
+
   resident = @residents[@find_resident(move.job) else panic("a move is for a job that's here")]
   origin = @own_site(resident, @report())
   home = resident.process.home
@@ -89,7 +93,7 @@ fn Host.make_offer(edit self, move: Move) {
 
   until = @now + @wiring.between(@id, move.to).timeout(0)
   @offer = OpenOffer { job: move.job, to: move.to, until }
-  @send(move.to, :offer(offer))
+  @outbox.push(Packet { from: @id, to: move.to, message: :offer(offer) })
 }
 
 // A host that declines says nothing. Its next report shows why.

@@ -53,7 +53,14 @@ spec fn Host.is_current(self, packet: Packet<Message>) -> Bool {
       resident.process.open_call() == call and resident.process.home == packet.to
     }
     :image(image) => any leaving in @leaving { identical(leaving.image, image) }
+    :offer(offer) => @has_job_of(offer)
     else => true
+  }
+}
+
+spec fn Host.has_job_of(self, offer: Offer) -> Bool {
+  any resident in @residents {
+    resident.process.job == offer.prospect.job and resident.process.home == offer.home
   }
 }
 

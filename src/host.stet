@@ -95,6 +95,11 @@ pub type Host {
     }
   }
 
+  // Only a review makes an offer.
+  claim every method except [handle, review, make_offer] {
+    every packet in @outbox { (old @outbox).has(packet) or packet.message is not :offer(_) }
+  }
+
   // Only an offer leads to an acceptance.
   claim every method except [handle, receive, consider] {
     every packet in @outbox {
@@ -168,7 +173,8 @@ pub fn Host.handle(edit self, now: Millis, take event: Event) -> List<Packet<Mes
   // A host says nothing that's untrue, and sends no image unless its move is worth its cost.
   claim every packet in result { @may_send(packet) }
 
-  // A call is sent only for a process that's making it, and only to that job's home.
+  // A call is sent only for a process that's making it, and only to that job's home. An offer names
+  // the real home of a job that's here.
   claim every packet in result { @is_current(packet) }
 
   // A host accepts no job while it's cut off from that job's home.
@@ -274,7 +280,7 @@ pub fn Host.running_jobs(self) -> List<JobId> { @residents.map(resident => resid
 
 fn Host.send(edit self, to: HostId, take message: Message) {
   proved require @may_send(Packet { from: @id, to, message })
-  proved require message is not :call(_) | :image(_) | :accept(_, _)
+  proved require message is not :call(_) | :image(_) | :offer(_) | :accept(_, _)
 
   @outbox.push(Packet { from: @id, to, message })
 }
@@ -349,6 +355,10 @@ fn Host.compute_until(edit self, now: Millis) {
 fn Host.send_calls(edit self) {
   claim every packet in @outbox {
     (old @outbox).has(packet) or (packet.message is :call(_) and @is_current(packet))
+  }
+
+  claim every offer: Offer {
+    if (old self).has_job_of(offer) { @has_job_of(offer) }
   }
 
   for edit resident in @residents {
