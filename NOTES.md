@@ -1,20 +1,14 @@
 # Notes
 
 ## Open questions
-- **Is a stop final?** The spec names no signal that continues a job, and says that a stop prevents
-  "any further" writes. So a stop ends the job for good.
-- **Can a workstation crash?** The spec only calls the network unreliable. So messages are lost,
-  delayed, repeated and cut off, but hosts keep running.
-- **Can jobs with different homes share a pipe?** Here they can't. A pipe belongs to a home, as a
-  file does, and its two ends may then move anywhere.
-- **May a host read ahead in a job's script?** Here it may not, since a real one couldn't. It
-  estimates from what the job has done, so a move can turn out to lose time.
-- **Should a move that meets an outage be called off?** Here the job stays frozen until its image
-  gets through, so a 5s job can take an hour. The sender can't just resume it, since the image may
-  have arrived. Calling it off safely would need the two hosts to agree by way of a third.
-- **May a guest slow a host's own jobs?** Here it may, since a host judges by the moving job's time
-  alone. A 2GB guest on a 500MB machine made its owner's job take 1036s in place of 150s. A host
-  could instead count that loss against the saving, or refuse a guest that doesn't fit.
+None are open. The owner has decided these:
+- **A stop is final.** No signal continues a job.
+- **Hosts don't crash.** Messages are lost, delayed, repeated and cut off, but hosts keep running.
+- **A pipe belongs to one home,** as a file does. Its two ends may then move anywhere.
+- **No host reads ahead in a script.** It estimates from what the job has done, so a move can turn
+  out to lose time.
+- **A guest may slow a host's own jobs,** since a host judges by the moving job's time alone.
+- **A job that's frozen for a move waits until its image gets through.** The move isn't called off.
 
 ## Rules that must always hold
 1. Each of my job's file operations takes effect once, and in order, even across a move.
@@ -39,9 +33,10 @@
 - If several of a host's jobs could move, it offers the one whose saving most exceeds its cost.
 - Every message takes 1ms on top of its link's delay, so a call at home takes 2ms.
 - Only images take bandwidth, and they don't compete for it. A lost one is sent again whole.
-- Hosts know each link's settings, but not its outages. They offer no job to a peer that has been
-  silent for 2s, and offer at most one every 500ms. An offer and its acceptance both have to get
-  through, so on a link that loses 90% a job can take minutes to get away, or to get back.
+- Hosts know each link's settings, but not its outages. They offer no job to a peer whose last
+  report is over 2s old, and offer at most one every 500ms, even in an outage. An offer and its
+  acceptance both have to get through, so on a link that loses 90% a job can take minutes to get
+  away, or to get back.
 - Where a call home takes over 500ms, a job may move nearer while it waits for the answer. Once it
   has asked to exit it moves only for that, or to get round an outage, though home may by then count
   it as finished.

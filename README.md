@@ -83,7 +83,9 @@ a half hours take about four seconds.
   hear home. Silence doesn't move a job that's computing, and counts for nothing once home is heard.
 
 A short outage or a lossy link can look like a broken one, and so cause a needless move. A job still
-waits out an outage if its host can reach no other that hears its home.
+waits out an outage if its host can reach no other that hears its home. And a job that's frozen for
+a move waits until its image gets through, so an outage of that link can hold it for as long as it
+lasts. The sender can't resume the job, since the image may have arrived.
 
 src/simulation.stet drives the hosts over src/network.stet.
 
@@ -123,7 +125,7 @@ Proved of one host, for any event that it's given (`Host.handle` in src/host.ste
 
 Also proved:
 - A move is never approved to a host that is estimated to be no faster for the job and no quicker at
-  calling home.
+  calling home. A call that's waiting out a silence counts as taking at least that long.
 - An answer takes a process past just that call, and only ends it if it answers the exit.
 - A home counts its jobs as done exactly when each has ended or waits on an empty pipe.
 
