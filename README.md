@@ -105,8 +105,9 @@ Proved of one host, for any event that it's given (`Host.handle` in src/host.ste
   and a print adds one line to its output. Nothing else changes a file. Each copy of the latest call
   gets the same answer, unless the job was stopped. A host sends a call only for a process that's
   making it, and only to that job's home.
-- **Reading.** A write that's performed puts every job at the start of that file, and a read that
-  finds a line moves its job on by one. Nothing else moves a job, and none is past a file's end.
+- **Reading.** A write that's performed sets every job's position in that file to the start, and a
+  read that finds a line adds one to its own job's. Nothing else changes a position, and none is
+  past its file's end.
 - **Stops.** A stop for a running job takes effect as its home is given it, and touches no other
   job's deputy. The job stays stopped, and its calls change no file, pipe or output.
 - **Moves.** Each image carries a move that's for that job, from this host and to the host that it's
