@@ -7,7 +7,8 @@ None are open. The owner has decided these:
 - **A pipe belongs to one home,** as a file does. Its two ends may then move anywhere.
 - **No host reads ahead in a script.** It estimates from what the job has done, so a move can turn
   out to lose time.
-- **A guest may slow a host's own jobs,** since a host judges by the moving job's time alone.
+- **A guest may slow a host's own jobs,** unless the host is reserved, since a host judges by the
+  moving job's time alone.
 - **A job that's frozen for a move waits until its image gets through.** The move isn't called off.
 
 ## Rules that must always hold
@@ -24,6 +25,11 @@ None are open. The owner has decided these:
 10. No host accepts my job while it's cut off from my home.
 11. A move round an outage still saves more than it costs, by its estimate, and the call that was
     waiting takes effect once.
+12. While my machine is reserved, it accepts no guest, and no guest computes on it.
+13. With `while busy`, if none of my machine's own jobs moves, each takes exactly its time "with no
+    moves".
+14. A paused guest loses no work, isn't left paused for ever, and moves only when its estimated
+    saving exceeds the cost.
 
 ## Other rules
 - Computing jobs share a processor equally. If a host's jobs need n times its memory, it's n times
@@ -45,6 +51,15 @@ None are open. The owner has decided these:
 - A host takes in a job that it has accepted, even if it's cut off from the job's home by then.
 - A waiting call is expected to take the length of the silence, or the usual time of a call from
   that host if that's longer. A move saves that, less the time of a call from the new host.
+- Reservations that touch make one pause. One that begins and ends in the same millisecond, as when a
+  job is stopped as it starts, makes none. But a host answers an offer, or makes a report, by what
+  has reached it so far, even if one of its own jobs comes home later in that millisecond.
+- A job that comes home after it has finished or been stopped doesn't make its home busy.
+- A guest is "stopped while paused" if its home acknowledges the stop during the pause. It then has
+  no line for resuming, even if the reservation ends before the news reaches it.
+- If a guest is paused or resumed between an offer and its acceptance, it's weighed as it then is.
+- A paused guest counts for less and less in its host's load, like any job that isn't computing.
+- Where guests don't count in a home's load, nor do those that it has accepted and still expects.
 - `read` gives an empty line if the file is missing or has no more lines. Each job keeps its own
   position in each file.
 - Pipes have no size limit. The reader whose call reached home first gets the next line.
