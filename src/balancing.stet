@@ -7,17 +7,17 @@ part of host
 
 const review_period = 500
 
-// A report or a reservation lapses if it isn't renewed for this long.
+// A report or a booking lapses if it isn't renewed for this long.
 const memory_span = 4 * review_period
 
 pub data Report {
   machine: Machine,
   running: Load,
-  expected: List<Reservation>,  // the jobs that the host has accepted, but which haven't arrived
+  expected: List<Booking>,  // the jobs that the host has accepted, but which haven't arrived
   cut_off_from: Frozen<Set<HostId>> = Frozen.of(Set()),  // Every peer keeps this, so it's shared.
 }
 
-pub data Reservation { job: JobId, memory: Megabytes, until: Millis }
+pub data Booking { job: JobId, memory: Megabytes, until: Millis }
 pub data Offer { prospect: Prospect, home: HostId, origin: Site }
 
 type Heard { report: Report, at: Millis }
@@ -34,7 +34,7 @@ fn Host.review(edit self) {
   claim every packet in @outbox { (old @outbox).has(packet) or @is_current(packet) }
 
   @next_review = @now + review_period
-  @expected.retain(reservation => reservation.until > @now)
+  @expected.retain(booking => booking.until > @now)
   @update_habits()
 
   @broadcast(:report(@report()))
@@ -107,7 +107,7 @@ fn Host.consider(edit self, offer: Offer) {
   here = @site(@id, @report(), job, offer.home)
   link = @wiring.between(offer.origin.host, @id)
   if placement.weigh(offer.prospect, offer.origin, here, link) is none { return }
-  @reserve(job, offer.prospect.memory)
+  @book(job, offer.prospect.memory)
   @outbox.push(Packet { from: @id, to: offer.origin.host, message: :accept(job, @report()) })
 }
 
@@ -120,9 +120,9 @@ fn Host.take_acceptance(edit self, peer: HostId, job: JobId, report: Report) {
   if @weigh(resident, @own_site(resident, @report()), peer, report) is some(move) { @depart(move) }
 }
 
-fn Host.reserve(edit self, job: JobId, memory: Megabytes) {
-  @expected.retain(reservation => reservation.job != job)
-  @expected.push(Reservation { job, memory, until: @now + memory_span })
+fn Host.book(edit self, job: JobId, memory: Megabytes) {
+  @expected.retain(booking => booking.job != job)
+  @expected.push(Booking { job, memory, until: @now + memory_span })
 }
 
 fn Host.weigh(self, resident: Resident, here: Site, peer: HostId, report: Report) -> Move? {
@@ -152,9 +152,9 @@ fn Host.report(self) -> Report {
 // How a job would find the host that made this report.
 fn Host.site(self, host: HostId, report: Report, job: JobId, home: HostId) -> Site {
   var others = report.running
-  for reservation in report.expected {
-    if reservation.job == job { continue }
-    others = others.plus(Load { busy: fully_busy, memory: reservation.memory })
+  for booking in report.expected {
+    if booking.job == job { continue }
+    others = others.plus(Load { busy: fully_busy, memory: booking.memory })
   }
 
   Site { host, machine: report.machine, others, home_link: @wiring.between(host, home) }

@@ -19,7 +19,7 @@ pub type Message =
   | report(Report)
   | offer(Offer)
   | accept(JobId, Report)
-  | coming(Trip, Megabytes)  // renews a reservation during a long transfer
+  | coming(Trip, Megabytes)  // renews a booking during a long transfer
   | image(Box<Image>)        // It's boxed, since it would make every other message as large.
   | arrived(Trip)
 
@@ -49,7 +49,7 @@ pub type Host {
   peers: List<HostId> = [],
   next_review: Millis? = none,
   heard: Map<HostId, Heard> = Map(),
-  expected: List<Reservation> = [],
+  expected: List<Booking> = [],
   offer: OpenOffer? = none,
 }
   // No line is left in a pipe while a reader waits for it, and no job waits in two places.
@@ -322,7 +322,7 @@ fn Host.receive(edit self, from: HostId, take message: Message) {
     :report(report) => @heard[from] = Heard { report, at: @now }
     :offer(offer) => @consider(offer)
     :accept(job, report) => @take_acceptance(from, job, report)
-    :coming(trip, memory) => if not @arrivals.has(trip) { @reserve(trip.job, memory) }
+    :coming(trip, memory) => if not @arrivals.has(trip) { @book(trip.job, memory) }
     :image(image) => @admit(image)
     :arrived(trip) => @leaving.retain(leaving => leaving.image.trip() != trip)
   }
@@ -403,5 +403,5 @@ fn Host.discard(edit self, jobs: [JobId]) {
 
   @residents.retain(resident => not jobs.has(resident.process.job))
   @leaving.retain(leaving => not jobs.has(leaving.image.process.job))
-  @expected.retain(reservation => not jobs.has(reservation.job))
+  @expected.retain(booking => not jobs.has(booking.job))
 }

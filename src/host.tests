@@ -207,7 +207,7 @@ test "a stop ends the sending of the job's image" {
   expect host.next_alarm() is none
 }
 
-// Offers and reservations.
+// Offers and bookings.
 
 const long_work = Step.compute(60_000 * work_per_ms)
 
@@ -228,7 +228,7 @@ fn joined_host() -> Host {
   host
 }
 
-fn Host.reserved(self) -> List<JobId> { @report().expected.map(reservation => reservation.job) }
+fn Host.booked(self) -> List<JobId> { @report().expected.map(booking => booking.job) }
 
 fn Host.offers_at(edit self, now: Millis) -> List<JobId> {
   @handle(now, :alarm).filter_map(packet => {
@@ -241,12 +241,12 @@ test "a host weighs an offer against its real load, including the jobs that it h
   busy.start_job(0, cy, [long_work])
   expect busy.hear(there, offer_of(ann)) == []
 
-  // A repeated offer isn't crowded out by its own reservation, and doesn't count twice.
+  // A repeated offer isn't crowded out by its own booking, and doesn't count twice.
   for _ in 0..2 {
     expect idle.hear(there, offer_of(ann)) is [(_, :accept(_, _))]
   }
 
-  expect idle.hear(there, offer_of(bob)) == [] and idle.reserved() == [ann]
+  expect idle.hear(there, offer_of(bob)) == [] and idle.booked() == [ann]
 }
 
 test "a late offer of a job that's already here is declined" {
@@ -255,13 +255,13 @@ test "a late offer of a job that's already here is declined" {
   expect host.hear(there, offer_of(ann)) == []
 }
 
-test "a reservation lapses after 2s, unless the sender renews it" {
+test "a booking lapses after 2s, unless the sender renews it" {
   var host = joined_host()
   for job in [ann, bob] { _ = host.hear(there, :coming(Trip { job, number: 1 }, 10)) }
   _ = host.handle(1500, :message(there, :coming(Trip { job: ann, number: 1 }, 10)))
-  expect host.reserved() == [bob, ann]
+  expect host.booked() == [bob, ann]
   _ = host.handle(2000, :alarm)
-  expect host.reserved() == [ann]
+  expect host.booked() == [ann]
 
   var sender = joined_host()
   sender.start_job(0, ann, [long_work])
@@ -270,14 +270,14 @@ test "a reservation lapses after 2s, unless the sender renews it" {
   expect sender.handle(500, :alarm).any(packet => packet.to == there and packet.message == renewal)
 }
 
-test "a reservation ends for good when its job arrives, and ends when that's stopped" {
+test "a booking ends for good when its job arrives, and ends when that's stopped" {
   var home = idle_host(), away = idle_host(there)
   home.start_job(0, ann, [long_work])
   for job in [ann, bob, cy] { _ = away.hear(here, :coming(Trip { job, number: 1 }, 10)) }
   _ = away.hear(here, home.push_out(ann, there))
   _ = away.hear(here, :coming(Trip { job: ann, number: 1 }, 10))
   _ = away.hear(here, :stopped([bob]))
-  expect away.reserved() == [cy]
+  expect away.booked() == [cy]
 }
 
 test "the job that's offered is the one that gains most, after its cost" {
@@ -367,7 +367,7 @@ test "a host accepts a job only if it has had some message from its home in the 
   sent = host.handle(5000, :message(from, :offer(offer)))
   is_refused = is_cut_off and from != there and home == there
   expect sent.any(packet => packet.message is :accept(_, _)) == not is_refused
-  expect host.reserved() == if is_refused { List<JobId>() } else { [ann] }
+  expect host.booked() == if is_refused { List<JobId>() } else { [ann] }
 }
 
 test "a host whose report shows it cut off from a job's home is offered that job only by its home" {

@@ -78,7 +78,7 @@ fn Host.admit(edit self, image: Image) {
   trip = image.trip()
   if not @arrivals.has(trip) {
     @arrivals[trip] = @now
-    @expected.retain(reservation => reservation.job != trip.job)
+    @expected.retain(booking => booking.job != trip.job)
     @residents.push(Resident { process: image.process, moves: image.number })
   }
 
