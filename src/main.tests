@@ -661,3 +661,13 @@ test "an outage changes nothing in a club of two hosts" with scenarios {
     """
   expect_report(input, stdout)
 }
+
+// Reservations.
+
+test "a reservation that doesn't end after it begins is a mistake" with scenarios {
+  input = "host a\nhost b\nreserve b while busy\nreserve b from 5s to 5s\n"
+  stderr = "away: line 4: a reservation has to end after it begins\n"
+  with_tool(() => {
+    expect run_command("", input: input) == CommandResult { exit_code: 1, stderr }
+  })
+}

@@ -4,11 +4,18 @@ import ./links { Link, Pair, Wiring }
 import ./machine { Machine }
 import ./network { Outage }
 import ./process { Step }
+import ./reservations { Reservations, Span }
 import ./scripts
 import ./units { Delay, HostId, JobId, Megabytes }
 import ./words { Mistake, Words }
 
-pub data Workstation { name: Text, machine: Machine, files: Files = Map() }
+pub data Workstation {
+  name: Text,
+  machine: Machine,
+  files: Files = Map(),
+  reservations: Reservations = Reservations {},
+}
+
 pub data Job { name: Text, home: HostId, start: Delay, memory: Megabytes, script: List<Step> }
 pub data Stop { job: JobId, at: Delay }
 
@@ -33,6 +40,7 @@ pub fn parse(text: Str) -> Scenario {
       "network" => scenario.read_network(edit words)
       "link" => scenario.read_link(edit words)
       "outage" => scenario.read_outage(edit words)
+      "reserve" => scenario.read_reserve(edit words)
       "file" => scenario.read_file(edit words)
       "job" => scenario.read_job(edit words, edit lines)
       "stop" => scenario.read_stop(edit words)
@@ -95,6 +103,30 @@ fn Scenario.read_outage(edit self, edit words: Words) {
   to = words.time()
   if to <= from { fail words.mistake("an outage has to end after it begins") }
   @outages.push(Outage { hosts, from, to })
+}
+
+fn Scenario.read_reserve(edit self, edit words: Words) {
+  host = @read_host_name(edit words)
+  edit reservations = @hosts[Int(host)].reservations
+  forms = "`from`, `while busy` or `always`"
+  match words.word(forms)[..] {
+    "from" => {
+      from = words.time()
+      words.keyword("to")
+      to = words.time()
+      if to <= from {
+        fail words.mistake("a reservation has to end after it begins")
+      }
+
+      reservations.spans.push(Span { from, to })
+    }
+    "while" => {
+      words.keyword("busy")
+      reservations.while_busy = true
+    }
+    "always" => reservations.always = true
+    else => fail words.mistake("expected {forms}")
+  }
 }
 
 fn Scenario.read_file(edit self, edit words: Words) {

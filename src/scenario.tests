@@ -5,6 +5,10 @@ const sample = """
   network latency 5ms loss 10%
   link c a jitter 1s bandwidth 3MB/s duplicates 4%
   outage b a from 1s to 1m
+  reserve a from 2s to 1m
+  reserve a while busy
+  reserve a from 0s to 3s
+  reserve c always
   file b in first line
   file b in second
   job j home b start 2s memory 30MB
@@ -25,6 +29,10 @@ test "each kind of statement" {
   expect scenario.wiring.between(a, c)
     == Link { latency: 5, jitter: 1000, bandwidth: 3, loss: 10, duplicates: 4 }
   expect scenario.outages == [Outage { hosts: Pair(a, b), from: 1000, to: 60_000 }]
+
+  spans: List<Span> = [Span { from: 2000, to: 60_000 }, Span { from: 0, to: 3000 }]
+  expect scenario.hosts.map(host => host.reservations)
+    == [Reservations { spans, while_busy: true }, Reservations {}, Reservations { always: true }]
 
   script: List<Step> = [:repeat(2), :compute(1_000_000), :end]
   expect scenario.jobs == [Job { name: "j", home: b, start: 2000, memory: 30, script }]
@@ -47,6 +55,14 @@ expect mistake_in("network loss 100%") == "3: expected a whole number from 0% to
 expect mistake_in("link a b\nnetwork") == "4: `network` goes before every `link`"
 expect mistake_in("link a a") == "3: expected two different hosts"
 expect mistake_in("outage a b from 2s to 2s") == "3: an outage has to end after it begins"
+expect mistake_in("reserve c always") == "3: there's no host `c` above this line"
+expect mistake_in("reserve b from 5s to 5s") == "3: a reservation has to end after it begins"
+expect mistake_in("reserve b from 5s to 4s") == "3: a reservation has to end after it begins"
+expect mistake_in("reserve b from 5s") == "3: expected `to`"
+expect mistake_in("reserve b") == "3: expected `from`, `while busy` or `always`"
+expect mistake_in("reserve b tonight") == "3: expected `from`, `while busy` or `always`"
+expect mistake_in("reserve b while idle") == "3: expected `busy`"
+expect mistake_in("reserve b always while busy") == "3: unexpected `while busy`"
 expect mistake_in("job j home c\nend") == "3: there's no host `c` above this line"
 expect mistake_in("job j\nend") == "3: expected `home`"
 expect mistake_in("job j home a") == "3: this has no `end`"
