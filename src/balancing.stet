@@ -15,6 +15,7 @@ pub data Report {
   running: Load,
   expected: List<Booking>,  // the jobs that the host has accepted, but which haven't arrived
   cut_off_from: Frozen<Set<HostId>> = Frozen.of(Set()),  // Every peer keeps this, so it's shared.
+  is_reserved: Bool = false,
 }
 
 pub data Booking { job: JobId, memory: Megabytes, until: Millis }
@@ -48,6 +49,17 @@ fn Host.review(edit self) {
   if @best_move() is some(move) { @make_offer(move) }
 }
 
+// A later report may replace this one before the next review, so the stretches end here too.
+fn Host.note_report(edit self, peer: HostId, take report: Report) {
+  if report.is_reserved {
+    for edit resident in @residents {
+      if resident.process.home != peer { resident.habits.forget(peer) }
+    }
+  }
+
+  @heard[peer] = Heard { report, at: @now }
+}
+
 fn Host.update_habits(edit self) {
   if @residents.is_empty() { return }
   total = @report()
@@ -57,7 +69,9 @@ fn Host.update_habits(edit self) {
     here = @own_site(resident, total)
     var habits = resident.habits
     habits.review(peers, (peer, stretch) => {
-      there = @site(peer, @heard[peer].report, resident.process.job, resident.process.home)
+      report = @heard[peer].report
+      if report.is_reserved and peer != resident.process.home { return false }
+      there = @site(peer, report, resident.process.job, resident.process.home)
 
       // A stretch outlasts a silence, so it's judged without one.
       placement.saving(resident.prospect(stretch, here, silence: 0), here, there) > 0
@@ -104,6 +118,7 @@ fn Host.consider(edit self, offer: Offer) {
 
   job = offer.prospect.job
   if @find_resident(job) is not none or @is_cut_off(offer.home) { return }
+  if offer.home != @id and @is_reserved() { return }
   here = @site(@id, @report(), job, offer.home)
   link = @wiring.between(offer.origin.host, @id)
   if placement.weigh(offer.prospect, offer.origin, here, link) is none { return }
@@ -115,7 +130,7 @@ fn Host.consider(edit self, offer: Offer) {
 fn Host.take_acceptance(edit self, peer: HostId, job: JobId, report: Report) {
   if not (@offer is some(open) and open.job == job and open.to == peer) { return }
   @offer = none
-  @heard[peer] = Heard { report, at: @now }
+  @note_report(peer, report)
   resident = @residents[@find_resident(job) else return]
   if @weigh(resident, @own_site(resident, @report()), peer, report) is some(move) { @depart(move) }
 }
@@ -136,6 +151,7 @@ fn Host.weigh(self, resident: Resident, here: Site, peer: HostId, report: Report
   // An offer from a job's home would itself put the peer in touch with that.
   home = resident.process.home
   if home != @id and report.cut_off_from.value.has(home) { return none }
+  if report.is_reserved and peer != home { return none }
 
   there = @site(peer, report, resident.process.job, home)
   prospect = resident.prospect(resident.habits.forecast(peer), here, @silence(home))
@@ -146,7 +162,13 @@ fn Host.report(self) -> Report {
   var running = Load {}
   for resident in @residents { running = running.plus(resident.load()) }
   cut_off_from = Frozen.of(Set.of(@peers.filter(peer => @is_cut_off(peer))))
-  Report { machine: @machine, running, expected: @expected, cut_off_from }
+  Report {
+    machine: @machine,
+    running,
+    expected: @expected,
+    cut_off_from,
+    is_reserved: @is_reserved(),
+  }
 }
 
 // How a job would find the host that made this report.

@@ -28,6 +28,8 @@ pub fn Habits.note_call(edit self) { @recent.calls += 1 }
 
 pub fn Habits.forecast(self, peer: HostId) -> Activity { @stretches.get(peer) else Activity {} }
 
+pub fn Habits.forget(edit self, peer: HostId) { @stretches[peer] = Activity {} }
+
 // `is_better` says whether a peer would have been quicker than this host at some activity.
 pub fn Habits.review(edit self, peers: [HostId], is_better: fn(HostId, Activity) -> Bool) {
   for peer in peers {

@@ -1,6 +1,6 @@
 // The rules that each workstation follows. A host knows only its own state and the events that it's
 // given, and all that it can do is send packets.
-part balancing, custody, relaying, silence, transfers, whole_club
+part balancing, custody, guests, relaying, silence, transfers, whole_club
 
 import ./habits { Habits }
 import ./home { Answer, Call, Files, Home, pipe_after }
@@ -9,6 +9,7 @@ import ./machine { Load, Machine, fully_busy }
 import ./network { Packet }
 import ./placement { Activity, Move, Prospect, Site }
 import ./process { Process }
+import ./reservations { Calendar, Reservations }
 import ./units { HostId, JobId, Megabytes, Millis, Work }
 
 // A job at home calls its deputy by the same messages as one that's away.
@@ -39,6 +40,7 @@ pub type Host {
   machine: Machine,
   wiring: Wiring,
   now: Millis = 0,
+  calendar: Calendar,
   residents: List<Resident> = [],
   leaving: List<Leaving> = [],
   parked: List<Parked> = [],
@@ -52,6 +54,8 @@ pub type Host {
   expected: List<Booking> = [],
   offer: OpenOffer? = none,
 }
+  claim @calendar.now == @now
+
   // No line is left in a pipe while a reader waits for it, and no job waits in two places.
   claim every parked in @parked { @home.must_wait(parked.call) }
   claim @parked.all_distinct(parked => parked.call.job)
@@ -146,8 +150,14 @@ spec fn Host.may_send(self, packet: Packet<Message>) -> Bool {
 
 pub spec fn Host.is_between_events(self) -> Bool { @outbox.is_empty() }
 
-pub fn Host.new(id: HostId, machine: Machine, take wiring: Wiring, take files: Files) -> Host {
-  Host { id, machine, wiring, home: Home(files) }
+pub fn Host.new(
+  id: HostId,
+  machine: Machine,
+  take wiring: Wiring,
+  take files: Files,
+  take reservations: Reservations = Reservations {},
+) -> Host {
+  Host { id, machine, wiring, home: Home(files), calendar: Calendar(reservations) }
 }
 
 // Returns the packets to send. The caller has to give the host an event by its `next_alarm`.
@@ -177,7 +187,8 @@ pub fn Host.handle(edit self, now: Millis, take event: Event) -> List<Packet<Mes
   // the real home of a job that's here.
   claim every packet in result { @is_current(packet) }
 
-  // A host accepts no job while it's cut off from that job's home.
+  // A host accepts no job while it's cut off from that job's home, and no guest while it's
+  // reserved.
   claim every packet in result {
     packet.message is not :accept(_, _)
       or (old event is :message(_, message) and @may_accept(message, packet))
@@ -319,7 +330,7 @@ fn Host.receive(edit self, from: HostId, take message: Message) {
     :call(call) => @serve(call, from)
     :answer(job, number, answer) => @take_answer(job, number, answer)
     :stopped(jobs) => @discard(jobs)
-    :report(report) => @heard[from] = Heard { report, at: @now }
+    :report(report) => @note_report(from, report)
     :offer(offer) => @consider(offer)
     :accept(job, report) => @take_acceptance(from, job, report)
     :coming(trip, memory) => if not @arrivals.has(trip) { @book(trip.job, memory) }
@@ -348,6 +359,7 @@ fn Host.compute_until(edit self, now: Millis) {
   }
 
   @now = now
+  @calendar.advance(now)
 }
 
 // Sends each new call, and repeats those that are overdue, less often the longer they've waited.

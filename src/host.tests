@@ -2,6 +2,7 @@ import random
 import ./home { Request }
 import ./links { Link }
 import ./process { Step }
+import ./reservations { Span }
 import ./units { work_per_ms }
 
 const here = HostId(0)
@@ -428,6 +429,81 @@ test "silence counts for nothing once home is heard again, even after an offer" 
   _ = host.hear(there, each(idle_talk()))
   _ = host.hear(beyond, :accept(ann, equal_report()))
   expect host.running_jobs() == [ann] and not host.is_offer_accepted_at(5500)
+}
+
+// Reserved hosts.
+
+const while_busy = Reservations { while_busy: true }
+
+fn between(from: units.Delay, to: units.Delay) -> Reservations {
+  Reservations { spans: [Span { from, to }] }
+}
+
+// A host that's fast enough to be worth sharing.
+fn reserved_host(take reservations: Reservations) -> Host {
+  Host(here, Machine { speed: 400 }, Wiring {}, Map(), reservations)
+}
+
+fn Host.accepts_at(edit self, now: Millis, take offer: Message) -> Bool {
+  @handle(now, :message(there, offer)).any(packet => packet.message is :accept(_, _))
+}
+
+test "a reserved host says so, and accepts only its own jobs" {
+  (now, is_reserved) = each((999, false), (1000, true), (1999, true), (2000, false))
+  home = each(here, there)
+  :offer(usual) = offer_of(ann) else panic("it's an offer")
+  var host = reserved_host(between(1000, 2000))
+  expect host.accepts_at(now, :offer(Offer { ..usual, home })) == (home == here or not is_reserved)
+  expect host.report().is_reserved == is_reserved
+}
+
+test "a host is busy from its own job's start or return until that leaves, finishes or is stopped" {
+  var host = reserved_host(while_busy), away = idle_host(there)
+  away.start_job(0, cy, [long_work])
+  _ = host.hear(there, away.push_out(cy, here))
+  expect not host.is_reserved()
+
+  host.start_job(0, ann, [])
+  expect host.is_reserved()
+  _ = away.hear(here, host.push_out(ann, there))
+  expect not host.is_reserved()
+  _ = host.hear(there, away.push_out(ann, here))
+  expect host.is_reserved()
+  _ = host.handle(0, each<Event>(:stop(ann), :message(here, call(ann, 0, :exit))))
+  expect not host.is_reserved()
+}
+
+test "a job that comes home after its stop doesn't make its home busy" {
+  var host = reserved_host(while_busy), away = idle_host(there)
+  host.start_job(0, ann, [long_work])
+  _ = away.hear(here, host.push_out(ann, there))
+  _ = host.handle(0, :stop(ann))
+  _ = host.hear(there, away.push_out(ann, here))
+  expect host.running_jobs() == [ann] and not host.is_reserved()
+}
+
+test "a report of a reservation resets a guest's tally, even if no review sees it" {
+  // A job of 100MB has to have been better off there for 1.5s.
+  is_reserved = each(false, true)
+  var host = joined_host()
+  _ = host.handle(0, :start(Process(ann, here, 100, [long_work])))
+  var offers = List<Millis>()
+  for now in 500..=2500 by 500 {
+    _ = host.hear(there, :report(quiet_report()))
+    if host.offers_at(now) == [ann] { offers.push(now) }
+    if now == 1000 {
+      _ = host.hear(there, :report(Report { ..quiet_report(), is_reserved }))
+    }
+  }
+
+  expect offers.first() == if is_reserved { 2500 } else { 1500 }
+}
+
+test "a reserved host is offered its own jobs, and no others" {
+  peer = each(there, beyond)
+  var host = host_with_guest([long_work])
+  _ = host.hear(peer, :report(Report { ..quiet_report(), is_reserved: true }))
+  expect host.offers_at(500) == if peer == there { [ann] } else { List<JobId>() }
 }
 
 // Readers and a writer who share a pipe, in a club where jobs move at random, and any message can

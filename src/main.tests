@@ -671,3 +671,33 @@ test "a reservation that doesn't end after it begins is a mistake" with scenario
     expect run_command("", input: input) == CommandResult { exit_code: 1, stderr }
   })
 }
+
+test "a job passes over a reserved host, and its tally starts when a reservation ends"
+    with scenarios {
+  input = """
+    host a
+    host b speed 400%
+    host c speed 200%
+    reserve b always
+    reserve c from 0s to 3s
+    reserve a from 1h to 2h
+    job j home a
+      compute 10s
+    end
+    """
+  stdout = """
+    job j
+         0.000s  started at home on a
+         3.506s  left for c, to save about 0.250s at a cost of 0.013s
+         3.519s  arrived on c
+         6.769s  finished
+
+    job    moves    took  with no moves  result
+    j          1  6.769s        10.001s  gained 3.232s
+    total                                gained 3.232s
+
+    network: 82 messages sent, 0 duplicated, 0 lost
+
+    """
+  expect_report(input, stdout)
+}

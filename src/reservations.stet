@@ -14,7 +14,7 @@ pub spec fn Reservations.hold_at(self, time: Int, is_busy: Bool) -> Bool {
 
 // Follows a host's reservations as time passes, without going through all of them at each event.
 pub type Calendar {
-  pub readonly reservations: Reservations = Reservations {},
+  pub readonly reservations: Reservations,
   pub readonly now: Millis = 0,
   passed: Size = 0,  // how many of the spans come before the first that hasn't ended
 }
@@ -23,7 +23,7 @@ pub type Calendar {
     (index >= @passed or span.to <= @now) and (index != @passed or span.to > @now)
   }
 
-pub fn Calendar.new(take reservations: Reservations = Reservations {}) -> Calendar {
+pub fn Calendar.new(take reservations: Reservations) -> Calendar {
   claim result.now == 0
   claim every time: Int {
     every is_busy: Bool {

@@ -52,7 +52,8 @@ pub fn Simulation.new(scenario: Scenario, policy: Policy, seed: Int) -> Simulati
   var hosts = List<Host>(), actions = List<Action>()
   ids = List.filled_by(scenario.hosts.size, index => HostId(index))
   for id in ids {
-    var host = Host(id, scenario.host(id).machine, scenario.wiring, scenario.host(id).files)
+    station = scenario.host(id)
+    var host = Host(id, station.machine, scenario.wiring, station.files, station.reservations)
     if policy is :share_jobs { host.join(ids.filter(peer => peer != id)) }
     hosts.push(host)
   }
