@@ -1,5 +1,8 @@
-// Keeps guests off a reserved machine. A guest is a job on a host that isn't its home.
+// Pauses the guests on a reserved machine. A guest is a job on a host that isn't its home.
 part of host
+
+// A pause has no `resumed` while it lasts, or if the guest left or was discarded during it.
+pub data Pause { from: Millis, resumed: Millis? = none }
 
 fn Host.is_reserved(self) -> Bool {
   claim result == @is_reserved_at(@now)
@@ -12,6 +15,38 @@ fn Host.is_busy(self) -> Bool {
   @residents.any(
     resident => resident.process.home == @id and @home.is_running(resident.process.job)
   )
+}
+
+// The trip that brought the job here.
+fn Resident.trip(self) -> Trip { Trip { job: @process.job, number: @moves } }
+
+// Records the pauses that have just begun or ended. A reservation can end and begin again in one
+// millisecond, or the reverse, and then the second change undoes the first.
+fn Host.note_pauses(edit self) {
+  is_reserved = @is_reserved()
+  if not is_reserved and @pauses.is_empty() { return }
+  for resident in @residents {
+    if resident.process.home == @id or resident.process.state is not :computing(_) { continue }
+    if is_reserved {
+      begin_pause(edit @pauses.get_or_insert(resident.trip(), []), @now)
+    } else if edit @pauses.get(resident.trip()) is some(pauses) {
+      end_pause(edit pauses, @now)
+    }
+  }
+}
+
+fn begin_pause(edit pauses: List<Pause>, now: Millis) {
+  if edit pauses.last() is some(last) and (last.resumed is none or last.resumed == now) {
+    last.resumed = none
+  } else {
+    pauses.push(Pause { from: now })
+  }
+}
+
+fn end_pause(edit pauses: List<Pause>, now: Millis) {
+  edit last = pauses.last() else return
+  if last.resumed is not none { return }
+  if last.from == now { _ = pauses.pop() } else { last.resumed = now }
 }
 
 // True if the host would be reserved at that time, with the jobs that it has now.

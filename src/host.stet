@@ -37,6 +37,7 @@ pub type Host {
   pub readonly home: Home,
   pub readonly departures: List<Departure> = [],
   pub readonly arrivals: Map<Trip, Millis> = Map(),
+  pub readonly pauses: Map<Trip, List<Pause>> = Map(),  // by the trip that brought each guest
   machine: Machine,
   wiring: Wiring,
   now: Millis = 0,
@@ -248,6 +249,7 @@ pub fn Host.handle(edit self, now: Millis, take event: Event) -> List<Packet<Mes
   }
 
   @compute_until(now)
+  @note_pauses()
   match take event {
     :start(process) => {
       @home.add_deputy(process.job)
@@ -260,6 +262,8 @@ pub fn Host.handle(edit self, now: Millis, take event: Event) -> List<Packet<Mes
     }
     :alarm => {}
   }
+
+  @note_pauses()
 
   // This step makes the proof quicker, since what follows only adds to the outbox.
   prove if old event is :message(_, :call(call)) { (old self).is_passed_on(call, @outbox) }
@@ -275,14 +279,19 @@ pub fn Host.handle(edit self, now: Millis, take event: Event) -> List<Packet<Mes
 }
 
 pub fn Host.next_alarm(self) -> Millis? {
-  rate = @work_rate()
+  is_reserved = @is_reserved()
+  rate = @work_rate(is_reserved)
   var alarms = @residents.filter_map(resident => {
-    if resident.process.state is :computing(left) { return @now + left.ceil_div(rate) }
+    if resident.process.state is :computing(left) and resident.may_compute(@id, is_reserved) {
+      return @now + left.ceil_div(rate)
+    }
+
     (try resident.sent).again
   })
 
   for leaving in @leaving { alarms.push(leaving.send_at) }
   if @next_review is some(due) { alarms.push(due) }
+  if @calendar.next_change() is some(change) { alarms.push(change) }
   alarms.min()
 }
 
@@ -341,9 +350,18 @@ fn Host.receive(edit self, from: HostId, take message: Message) {
 
 // Running processes
 
-fn Host.work_rate(self) -> Work {
-  computing = @residents.count(resident => resident.process.state is :computing(_))
-  memory = @residents.sum(resident => Int(resident.process.memory))
+fn Resident.may_compute(self, host: HostId, is_reserved: Bool) -> Bool {
+  not is_reserved or @process.home == host
+}
+
+fn Host.work_rate(self, is_reserved: Bool) -> Work {
+  var computing = 0, memory = 0
+  for resident in @residents {
+    if not resident.may_compute(@id, is_reserved) { continue }
+    if resident.process.state is :computing(_) { computing += 1 }
+    memory += resident.process.memory
+  }
+
   @machine.work_rate(Load { busy: computing * fully_busy, memory })
 }
 
@@ -353,9 +371,11 @@ fn Host.compute_until(edit self, now: Millis) {
 
   elapsed = now - @now
   if elapsed == 0 { return }
-  share = @work_rate() * elapsed
+  is_reserved = @is_reserved()
+  share = @work_rate(is_reserved) * elapsed
   for edit resident in @residents {
-    resident.habits.note_time(elapsed, resident.process.compute(share))
+    work = if resident.may_compute(@id, is_reserved) { resident.process.compute(share) } else { 0 }
+    resident.habits.note_time(elapsed, work)
   }
 
   @now = now

@@ -701,3 +701,162 @@ test "a job passes over a reserved host, and its tally starts when a reservation
     """
   expect_report(input, stdout)
 }
+
+test "a large guest sits out reservations that overlap and touch, as one" with scenarios {
+  input = """
+    host a
+    host b speed 400%
+    reserve b from 11s to 12s
+    reserve b from 10s to 11s
+    reserve b from 11500ms to 12500ms
+    job j home a memory 300MB
+      compute 40s
+      print done
+    end
+    """
+  stdout = """
+    job j
+         0.000s  started at home on a
+         5.006s  left for b, to save about 3.375s at a cost of 3.003s
+         8.009s  arrived on b
+        10.000s  paused on b
+        12.500s  resumed on b
+        19.267s  finished
+      output
+      | done
+
+    job    moves     took  with no moves  result
+    j          1  19.267s        40.003s  gained 20.736s
+    total                                 gained 20.736s
+
+    network: 90 messages sent, 0 duplicated, 0 lost
+
+    """
+  expect_report(input, stdout)
+}
+
+test "a guest is paused while its host is busy, and its memory doesn't count" with scenarios {
+  input = """
+    host a
+    host b speed 400% memory 500MB
+    reserve b while busy
+    job guest home a memory 400MB
+      compute 60s
+    end
+    job mine home b start 15s memory 400MB
+      compute 8s
+      print typeset
+    end
+    """
+  stdout = """
+    job guest
+         0.000s  started at home on a
+         6.006s  left for b, to save about 4.125s at a cost of 4.003s
+        10.009s  arrived on b
+        15.000s  paused on b
+        17.003s  resumed on b
+        25.514s  finished
+
+    job mine
+        15.000s  started at home on b
+        17.003s  finished
+      output
+      | typeset
+
+    job    moves     took  with no moves  result
+    guest      1  25.514s        60.001s  gained 34.487s
+    mine       0   2.003s         2.003s  even
+    total                                 gained 34.487s
+
+    network: 115 messages sent, 0 duplicated, 0 lost
+
+    """
+  expect_report(input, stdout)
+}
+
+test "a guest that's making calls carries on until it has to compute, and can be stopped"
+    with scenarios {
+  input = """
+    host a
+    host b speed 400%
+    reserve b from 11300ms to 1h
+    job j home a memory 300MB
+      compute 18s
+      repeat 100
+        write f $round
+      end
+      compute 20s
+      write f late
+    end
+    stop j at 13s
+    """
+  stdout = """
+    job j
+         0.000s  started at home on a
+         5.006s  left for b, to save about 3.375s at a cost of 3.003s
+         8.009s  arrived on b
+        11.858s  paused on b
+        13.000s  stop acknowledged at home
+
+    file f on a
+      | 100
+
+    job    moves     took  with no moves  result
+    j          1  stopped        stopped  -
+    total                                 even
+
+    network: 263 messages sent, 0 duplicated, 0 lost
+
+    """
+  expect_report(input, stdout)
+}
+
+// The job arrives on b at 8.009s, and would need a pause of over 3s to leave.
+const large_guest = "host a\nhost b speed 400%\njob j home a memory 300MB\ncompute 40s\nend\n"
+
+fn expect_pause_lines(input: Text, lines: [Str]) {
+  with_tool(() => {
+    stdout = run_command("", input: input).stdout
+    shown = stdout.lines().filter(line => line.contains("paused") or line.contains("resumed"))
+    expect shown.map(line => line.trim()).join("\n") == lines.join("\n")
+  })
+}
+
+test "`while busy` and a span that touch make one pause" with scenarios {
+  // The owner's job takes 1s.
+  (start, span) = each(("10s", "11s to 12s"), ("11s", "10s to 11s"))
+  owner = "job mine home b start {start}\ncompute 3996ms\nend\n"
+  expect_pause_lines(large_guest + owner + "reserve b while busy\nreserve b from {span}", [
+    "10.000s  paused on b",
+    "12.000s  resumed on b",
+  ])
+}
+
+test "reservations with a gap between them make two pauses" with scenarios {
+  expect_pause_lines(large_guest + "reserve b from 10s to 11s\nreserve b from 11001ms to 12s", [
+    "10.000s  paused on b",
+    "11.000s  resumed on b",
+    "11.001s  paused on b",
+    "12.000s  resumed on b",
+  ])
+}
+
+test "a job that's stopped as it starts pauses no guest" with scenarios {
+  owner = "job mine home b start 10s\ncompute 1s\nend\nstop mine at 10s\n"
+  expect_pause_lines(large_guest + owner + "reserve b while busy", [])
+}
+
+test "a guest that's stopped while paused doesn't resume, though its host hears late"
+    with scenarios {
+  reservation = "reserve b from 10s to 12s\noutage a b from 10s to 13s\n"
+  later = "job later home a start 20s\nend\n"
+  expect_pause_lines(large_guest + reservation + later + "stop j at 11s", ["10.000s  paused on b"])
+}
+
+test "a reservation doesn't keep a run going" with scenarios {
+  club = "host a\nhost b\njob j home a\nreceive p\nend\n"
+  reservation = each("from 1h to 2h", "from 0s to 2h", "while busy", "always")
+  with_tool(() => {
+    expect run_command("", input: club + "reserve a {reservation}") == run_command("", input: club)
+  })
+}

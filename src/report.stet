@@ -1,6 +1,7 @@
 // Says what happened in a run.
 import printf
 import unicode
+import ./home { Status }
 import ./scenario { Scenario }
 import ./simulation { Leg, Simulation }
 import ./units { JobId, Millis }
@@ -29,7 +30,10 @@ fn printable(line: Str) -> Text { printf.replace_control_chars(line.replace("\t"
 fn job_section(scenario: Scenario, run: Simulation, id: JobId) -> Text {
   job = scenario.job(id)
   start = Entry { at: job.start, text: "started at home on {scenario.host(job.home).name}" }
-  legs = run.travels(id).flat_map(leg => leg_entries(scenario, leg))
+  status = run.deputy(id).status
+  legs = run.travels(id).flat_map(leg => {
+    leg_entries(scenario, leg) + pause_entries(scenario, leg, status)
+  })
 
   // A process can still be traveling after its deputy has finished or been stopped.
   entries = ([start] + legs + [ending(scenario, run, id)]).sorted_by(entry => entry.at)
@@ -51,6 +55,21 @@ fn leg_entries(scenario: Scenario, leg: Leg) -> List<Entry> {
   at = leg.arrived else return [departure]
   text = if leg.move.to == scenario.job(leg.move.job).home { "back home" } else { "arrived" }
   [departure, Entry { at, text: "{text} on {to}" }]
+}
+
+fn pause_entries(scenario: Scenario, leg: Leg, status: Status) -> List<Entry> {
+  host = scenario.host(leg.move.to).name
+  var entries = List<Entry>()
+  for pause in leg.pauses {
+    entries.push(Entry { at: pause.from, text: "paused on {host}" })
+    at = pause.resumed else continue
+
+    // The host may have resumed the process before it heard of the stop.
+    if status is :stopped(stop) and pause.from <= stop < at { continue }
+    entries.push(Entry { at, text: "resumed on {host}" })
+  }
+
+  entries
 }
 
 fn ending(scenario: Scenario, run: Simulation, id: JobId) -> Entry {

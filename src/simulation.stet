@@ -1,7 +1,7 @@
 // Drives the hosts: it keeps the clock, starts and stops jobs, and carries packets over the
 // network.
 import ./home { Deputy }
-import ./host { Event, Host, Message, Slot }
+import ./host { Event, Host, Message, Pause, Slot }
 import ./network { Network, Packet }
 import ./placement { Move }
 import ./process { Process }
@@ -17,7 +17,8 @@ pub type Policy = share_jobs | stay_home
 type Action { at: Millis, host: HostId, event: Event }
 
 // One move of a job. It may not have arrived if the job was stopped, or the run ended first.
-pub data Leg { move: Move, left: Millis, arrived: Millis? }
+// The pauses are those on the host that it went to.
+pub data Leg { move: Move, left: Millis, arrived: Millis?, pauses: List<Pause> }
 
 pub type Simulation {
   pub readonly now: Millis = 0,
@@ -153,7 +154,8 @@ pub fn Simulation.deputy(self, job: JobId) -> read Deputy {
 pub fn Simulation.travels(self, job: JobId) -> List<Leg> {
   departures = @hosts.flat_map(host => host.departures.filter(each => each.trip.job == job))
   departures.sorted_by(each => each.trip.number).map(each => {
-    arrived = @hosts[Int(each.move.to)].arrivals.get(each.trip)
-    Leg { move: each.move, left: each.at, arrived }
+    to = @hosts[Int(each.move.to)]
+    pauses = to.pauses.get(each.trip) else []
+    Leg { move: each.move, left: each.at, arrived: to.arrivals.get(each.trip), pauses }
   })
 }
