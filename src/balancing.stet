@@ -87,13 +87,28 @@ fn Host.best_move(self) -> Move? {
   var moves = List<Move>()
   for resident in @residents {
     here = @own_site(resident, total)
+    var choices = List<Move>()
     for peer, heard in @heard {
       if @now - heard.at > memory_span { continue }
-      if @weigh(resident, here, peer, heard.report) is some(move) { moves.push(move) }
+      if @weigh(resident, here, peer, heard.report) is some(move) { choices.push(move) }
+    }
+
+    if @time_paused(resident) is none {
+      moves += choices
+    } else if @fastest(resident.process, choices) is some(move) {
+      moves.push(move)
     }
   }
 
   moves.max_by(move => move.gain())
+}
+
+// A paused guest saves the same wherever it goes, so it goes where it would compute fastest.
+fn Host.fastest(self, process: Process, choices: [Move]) -> Move? {
+  choices.min_by(move => {
+    there = @site(move.to, @heard[move.to].report, process.job, process.home)
+    (-there.work_rate(process.memory), move.cost, Int(move.to))
+  })
 }
 
 fn Host.make_offer(edit self, move: Move) {
@@ -101,9 +116,8 @@ fn Host.make_offer(edit self, move: Move) {
 
   resident = @residents[@find_resident(move.job) else panic("a move is for a job that's here")]
   origin = @own_site(resident, @report())
-  home = resident.process.home
-  prospect = resident.prospect(resident.habits.forecast(move.to), origin, @silence(home))
-  offer = Offer { prospect, home, origin }
+  prospect = @prospect(resident, origin, move.to)
+  offer = Offer { prospect, home: resident.process.home, origin }
 
   until = @now + @wiring.between(@id, move.to).timeout(0)
   @offer = OpenOffer { job: move.job, to: move.to, until }
@@ -148,14 +162,20 @@ fn Host.weigh(self, resident: Resident, here: Site, peer: HostId, report: Report
       and move.to == peer
   }
 
+  claim if result is some(move) and @time_paused(resident) is some(time) { move.saving == time }
+
   // An offer from a job's home would itself put the peer in touch with that.
   home = resident.process.home
   if home != @id and report.cut_off_from.value.has(home) { return none }
   if report.is_reserved and peer != home { return none }
 
   there = @site(peer, report, resident.process.job, home)
-  prospect = resident.prospect(resident.habits.forecast(peer), here, @silence(home))
-  placement.weigh(prospect, here, there, @wiring.between(@id, peer))
+  placement.weigh(@prospect(resident, here, peer), here, there, @wiring.between(@id, peer))
+}
+
+fn Host.prospect(self, resident: Resident, here: Site, peer: HostId) -> Prospect {
+  usual = resident.prospect(resident.habits.forecast(peer), here, @silence(resident.process.home))
+  Prospect { ..usual, time_paused: @time_paused(resident) }
 }
 
 fn Host.report(self) -> Report {

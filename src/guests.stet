@@ -20,6 +20,13 @@ fn Host.is_busy(self) -> Bool {
 // The trip that brought the job here.
 fn Resident.trip(self) -> Trip { Trip { job: @process.job, number: @moves } }
 
+// How long the job has been paused, or none if it isn't.
+fn Host.time_paused(self, resident: Resident) -> Millis? {
+  if resident.process.state is not :computing(_) { return none }
+  pause = try (try @pauses.get(resident.trip())).last()
+  if pause.resumed is none { @now - pause.from } else { none }
+}
+
 // Records the pauses that have just begun or ended. A reservation can end and begin again in one
 // millisecond, or the reverse, and then the second change undoes the first.
 fn Host.note_pauses(edit self) {

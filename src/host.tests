@@ -506,6 +506,40 @@ test "a reserved host is offered its own jobs, and no others" {
   expect host.offers_at(500) == if peer == there { [ann] } else { List<JobId>() }
 }
 
+// A reserved host that has just taken in these guests, which would compute slower at their home.
+fn host_with_guests(take reservations: Reservations, guests: [(JobId, Megabytes)]) -> Host {
+  var home = idle_host(there), host = reserved_host(reservations)
+  host.join([there])
+  for (job, memory) in guests {
+    _ = home.handle(0, :start(Process(job, there, memory, [long_work])))
+    _ = host.hear(there, home.push_out(job, here))
+  }
+
+  _ = host.hear(there, :report(equal_report()))
+  host
+}
+
+test "a paused guest is offered once its pause is longer than its move" {
+  // A job of 10MB takes 103ms to move.
+  from = each(396, 397)
+  var host = host_with_guests(between(from, 9000), [(ann, 10)])
+  _ = host.handle(from, :alarm)
+  expect host.offers_at(500) == if from == 396 { [ann] } else { List<JobId>() }
+}
+
+test "of several paused guests, the one that gains most is offered" {
+  var host = host_with_guests(between(0, 9000), [(ann, 20), (bob, 1), (cy, 10)])
+  expect host.offers_at(500) == [bob]
+}
+
+test "a paused guest is weighed afresh as it leaves, and stays if it has resumed" {
+  (end, savings) = each<(units.Delay, List<Millis>)>((507, [506]), (506, []))
+  var host = host_with_guests(between(0, end), [(ann, 10)])
+  expect host.offers_at(500) == [ann]
+  _ = host.handle(506, :message(there, :accept(ann, equal_report())))
+  expect host.departures.map(each => each.move.saving) == savings
+}
+
 // Readers and a writer who share a pipe, in a club where jobs move at random, and any message can
 // be lost, or can arrive at any later time and any number of times.
 

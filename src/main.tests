@@ -860,3 +860,74 @@ test "a reservation doesn't keep a run going" with scenarios {
     expect run_command("", input: club + "reserve a {reservation}") == run_command("", input: club)
   })
 }
+
+test "a small guest that's paused soon leaves for the fastest host, and not the nearest"
+    with scenarios {
+  input = """
+    host a
+    host b speed 400%
+    host c speed 200%
+    link b c latency 10ms
+    reserve b from 3s to 1h
+    job j home a
+      repeat 4
+        compute 4s
+        append f $round
+      end
+    end
+    """
+  stdout = """
+    job j
+         0.000s  started at home on a
+         1.006s  left for b, to save about 0.375s at a cost of 0.013s
+         1.019s  arrived on b
+         3.000s  paused on b
+         3.188s  left for c, to save about 0.188s at a cost of 0.021s
+         3.209s  arrived on c
+         6.784s  finished
+
+    file f on a
+      | 1
+      | 2
+      | 3
+      | 4
+
+    job    moves    took  with no moves  result
+    j          2  6.784s        16.009s  gained 9.225s
+    total                                gained 9.225s
+
+    network: 94 messages sent, 0 duplicated, 0 lost
+
+    """
+  expect_report(input, stdout)
+}
+
+test "a guest is paused as it arrives, and goes to its home though that's reserved" with scenarios {
+  input = """
+    host a
+    host b speed 400%
+    reserve a always
+    reserve b from 3s to 1h
+    job j home a memory 100MB
+      compute 10s
+    end
+    """
+  stdout = """
+    job j
+         0.000s  started at home on a
+         2.006s  left for b, to save about 1.125s at a cost of 1.003s
+         3.009s  arrived on b
+         3.009s  paused on b
+         4.256s  left for a, to save about 1.247s at a cost of 1.003s
+         5.259s  back home on a
+        13.254s  finished
+
+    job    moves     took  with no moves  result
+    j          2  13.254s        10.001s  lost 3.253s
+    total                                 lost 3.253s
+
+    network: 64 messages sent, 0 duplicated, 0 lost
+
+    """
+  expect_report(input, stdout)
+}

@@ -18,8 +18,13 @@ pub data Site { host: HostId, machine: Machine, others: Load, home_link: Link }
 
 // A job that might move, and what it's expected to do. If one of those calls is already waiting, on
 // a host that's cut off from the job's home, `silence` is how long that home has been silent.
-pub data Prospect { job: JobId, memory: Megabytes, forecast: Activity, silence: Millis = 0 }
-  where silence == 0 or forecast.calls > 0
+pub data Prospect {
+  job: JobId,
+  memory: Megabytes,
+  forecast: Activity,
+  silence: Millis = 0,
+  time_paused: Millis? = none,  // how long it has been paused, if it's a guest on a reserved host
+} where silence == 0 or forecast.calls > 0
 
 // Only this module can make a Move, and a process can't be sent without one.
 pub type Move {
@@ -47,8 +52,13 @@ pub fn weigh(prospect: Prospect, here: Site, there: Site, link: Link) -> Move? {
 
   claim if result is some(move) { link.can_carry(prospect.memory, move.cost) }
 
-  // No job goes to a host where it would neither compute faster nor reach home sooner.
-  claim if result is not none {
+  // A paused guest doesn't go until it has waited for longer than the move would take.
+  claim if prospect.time_paused is some(time) and result is some(move) {
+    move.saving == time and move.cost < time
+  }
+
+  // No other job goes to a host where it would neither compute faster nor reach home sooner.
+  claim if prospect.time_paused is none and result is not none {
     there.work_rate(prospect.memory) > here.work_rate(prospect.memory)
       or call_time(there.home_link) < max(call_time(here.home_link), prospect.silence)
   }
@@ -60,6 +70,9 @@ pub fn weigh(prospect: Prospect, here: Site, there: Site, link: Link) -> Move? {
 }
 
 pub fn saving(prospect: Prospect, here: Site, there: Site) -> Millis {
+  // A paused guest is expected to stay paused for as long again.
+  if prospect.time_paused is some(time) { return time }
+
   // If the job stays, its waiting call takes as long again as the silence, unless that's less than
   // any call takes from here.
   held_up = max(prospect.silence - call_time(here.home_link), 0)
@@ -71,7 +84,7 @@ fn Site.time_for(self, prospect: Prospect) -> Millis {
   computing + prospect.forecast.calls * call_time(@home_link)
 }
 
-fn Site.work_rate(self, memory: Megabytes) -> Work {
+pub fn Site.work_rate(self, memory: Megabytes) -> Work {
   @machine.work_rate(@others.plus(Load { busy: fully_busy, memory }))
 }
 

@@ -295,6 +295,46 @@ test "a stop that comes too late doesn't keep the run going" {
   expect simulation.now == 1001 and simulation.network.traffic.sent == 3
 }
 
+// Paused guests.
+
+const taken_back = "host a\nhost b speed 400%\nreserve b from 3s to 1h\n"
+const twenty_seconds = "job j home a\ncompute 20s\nend\n"
+
+test "a paused guest goes home, and not to a faster host that's cut off from there" {
+  club = taken_back + "host c speed 200%\noutage a c from 0s to 1h\n"
+  simulation = run_text(club + twenty_seconds, limit: 20_000)
+  expect simulation.route(first) == [1, 0] and simulation.deputy(first).status is :finished(_)
+  expect simulation.travels(first)[0].pauses == [Pause { from: 3000 }]
+}
+
+test "a paused guest waits out an outage, and then goes home" {
+  simulation = run_text(taken_back + "outage a b from 2s to 30s\n" + twenty_seconds, limit: 45_000)
+  expect simulation.route(first) == [1, 0] and simulation.deputy(first).status is :finished(_)
+  [there, back] = simulation.travels(first) else panic("it moves twice")
+  expect there.pauses == [Pause { from: 3000 }] and back.left >= 30_000
+}
+
+test "a paused guest takes the fastest host that's worth its cost, then the cheapest, then the first" {
+  (others, choice) = each(
+    ("host c speed 50%", 0),
+    ("host c speed 200%\nlink b c latency 50ms", 2),
+    ("host c speed 200%\nlink b c bandwidth 1MB/s", 0),
+    ("host c speed 200%\nreserve c always", 0),
+    ("host c\nlink b c latency 1ms", 2),
+    ("host c", 0),
+
+    // Here b hears from d before it hears from c.
+    ("host c speed 200%\nhost d speed 200%\noutage b c from 0s to 2s", 2),
+  )
+  expect run_text(taken_back + others + "\n" + twenty_seconds).route(first)[..2] == [1, choice]
+}
+
+test "a guest goes home from a host whose owner's job waits for ever" {
+  club = "host a\nhost b speed 400%\nreserve b while busy\n"
+  simulation = run_text(club + twenty_seconds + "job mine home b start 3s\nreceive p\nend")
+  expect simulation.route(first) == [1, 0] and simulation.deputy(first).status is :finished(_)
+}
+
 // Whole runs on random clubs with bad networks, checked against the rules in NOTES.md.
 
 // A job's script, and what it has to produce, as worked out here without any of the program's code.

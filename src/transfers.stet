@@ -43,6 +43,10 @@ fn Host.depart(edit self, move: Move) {
       @residents[index].process,
       @time_out_of_touch(@residents[index].process.home),
     )
+  proved require if @find_resident(move.job) is some(index)
+      and @time_paused(@residents[index]) is some(time) {
+    move.saving == time
+  }
 
   index = @find_resident(move.job) else panic("a move is for a job that's here")
   resident = @residents.remove(index)
