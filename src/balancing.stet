@@ -16,9 +16,12 @@ pub data Report {
   expected: List<Booking>,  // the jobs that the host has accepted, but which haven't arrived
   cut_off_from: Frozen<Set<HostId>> = Frozen.of(Set()),  // Every peer keeps this, so it's shared.
   is_reserved: Bool = false,
+
+  // The part of `running` that's the host's own jobs, if those needn't share it with guests.
+  without_guests: Load? = none,
 }
 
-pub data Booking { job: JobId, memory: Megabytes, until: Millis }
+pub data Booking { job: JobId, memory: Megabytes, is_guest: Bool, until: Millis }
 pub data Offer { prospect: Prospect, home: HostId, origin: Site }
 
 type Heard { report: Report, at: Millis }
@@ -151,7 +154,8 @@ fn Host.take_acceptance(edit self, peer: HostId, job: JobId, report: Report) {
 
 fn Host.book(edit self, job: JobId, memory: Megabytes) {
   @expected.retain(booking => booking.job != job)
-  @expected.push(Booking { job, memory, until: @now + memory_span })
+  is_guest = not @home.deputies.has(job)
+  @expected.push(Booking { job, memory, is_guest, until: @now + memory_span })
 }
 
 fn Host.weigh(self, resident: Resident, here: Site, peer: HostId, report: Report) -> Move? {
@@ -179,23 +183,30 @@ fn Host.prospect(self, resident: Resident, here: Site, peer: HostId) -> Prospect
 }
 
 fn Host.report(self) -> Report {
-  var running = Load {}
-  for resident in @residents { running = running.plus(resident.load()) }
+  var running = Load {}, own = Load {}
+  for resident in @residents {
+    running = running.plus(resident.load())
+    if resident.process.home == @id { own = own.plus(resident.load()) }
+  }
+
+  is_reserved = @is_reserved()
   cut_off_from = Frozen.of(Set.of(@peers.filter(peer => @is_cut_off(peer))))
   Report {
     machine: @machine,
     running,
     expected: @expected,
     cut_off_from,
-    is_reserved: @is_reserved(),
+    is_reserved,
+    without_guests: if is_reserved or @calendar.reservations.while_busy { own } else { none },
   }
 }
 
 // How a job would find the host that made this report.
 fn Host.site(self, host: HostId, report: Report, job: JobId, home: HostId) -> Site {
-  var others = report.running
+  without_guests = if host == home { report.without_guests } else { none }
+  var others = without_guests else report.running
   for booking in report.expected {
-    if booking.job == job { continue }
+    if booking.job == job or (booking.is_guest and without_guests is not none) { continue }
     others = others.plus(Load { busy: fully_busy, memory: booking.memory })
   }
 

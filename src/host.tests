@@ -540,6 +540,27 @@ test "a paused guest is weighed afresh as it leaves, and stays if it has resumed
   expect host.departures.map(each => each.move.saving) == savings
 }
 
+test "a job leaves guests out of its home's load, if that's reserved or has `while busy`" {
+  (reservations, is_left_out) =
+    each((between(0, 9000), true), (while_busy, true), (between(9000, 9999), false))
+
+  // One guest is here, and another is on its way. So is one of the host's own jobs.
+  var host = host_with_guests(reservations, [(ann, 20)])
+  (returning, asking) = (JobId(3), JobId(4))
+  host.home.add_deputy(returning)
+  _ = host.hear(there, :coming(Trip { job: bob, number: 1 }, 40))
+  _ = host.hear(there, :coming(Trip { job: returning, number: 2 }, 5))
+  everyone = Load { busy: 3000, memory: 65 }
+  expect host.site(here, host.report(), asking, home: here).others
+    == if is_left_out { Load { busy: 1000, memory: 5 } } else { everyone }
+  expect host.site(here, host.report(), asking, home: there).others == everyone
+
+  // Its other own jobs still count.
+  host.start_job(0, cy, [long_work])
+  expect host.site(here, host.report(), asking, home: here).others.memory
+    == if is_left_out { 15 } else { 75 }
+}
+
 // Readers and a writer who share a pipe, in a club where jobs move at random, and any message can
 // be lost, or can arrive at any later time and any number of times.
 

@@ -931,3 +931,18 @@ test "a guest is paused as it arrives, and goes to its home though that's reserv
     """
   expect_report(input, stdout)
 }
+
+test "the evening's best machine is its owner's while it's busy" with scenarios {
+  seed = each(1..=5)
+  with_tool(() => {
+    write_file("evening", concat([evening, "reserve bolt while busy\n"]))
+    stdout = run_command("evening --seed {seed}").stdout
+    thesis = stdout.lines().first_where(line => line.starts_with("thesis")) else ""
+    expect thesis.words().list().join(" ") == "thesis 0 13.337s 13.337s even"
+    expect stdout.contains("| frame 1: harbor\n  | frame 2: forest\n  | frame 3: attic\n\n")
+    expect stdout.contains("output\n  | the movie is ready\n\n")
+    expect stdout.contains("output\n  | 3000 counted\n\n")
+    expect stdout.contains("count.txt on abacus\n  | 3000 counted\n\n")
+    expect stdout.contains("output\n  | pass 1\n  | pass 2\n  | pass 3\n  | pass 4\n\n")
+  })
+}

@@ -335,6 +335,17 @@ test "a guest goes home from a host whose owner's job waits for ever" {
   expect simulation.route(first) == [1, 0] and simulation.deputy(first).status is :finished(_)
 }
 
+// The guest is too large to leave b, and would make it swap.
+const heavy_guest = "job j home a memory 1000MB\ncompute 1h\nend\nstop j at 90s\n"
+
+test "a job doesn't leave its reserved home on account of guests" {
+  club = "host a speed 1%\nhost b memory 100MB\nreserve b {each("while busy", "from 30s to 1h")}\n"
+  other = "host c speed 50%\nreserve c from 0s to 30s\n"
+  simulation = run_text(club + other + heavy_guest + "job mine home b start 30s\ncompute 5s\nend")
+  expect simulation.travels(first)[0].pauses.map(pause => pause.from) == [30_000]
+  expect simulation.route(second) == [] and simulation.deputy(second).status == :finished(35_001)
+}
+
 // Whole runs on random clubs with bad networks, checked against the rules in NOTES.md.
 
 // A job's script, and what it has to produce, as worked out here without any of the program's code.
