@@ -248,6 +248,7 @@ pub fn Host.handle(edit self, now: Millis, take event: Event) -> List<Packet<Mes
     (old @home).deputies.has(job) or (old event is :start(process) and process.job == job)
   }
 
+  is_from_peer = event is :message(from, _) and from != @id
   @compute_until(now)
   @note_pauses()
   match take event {
@@ -273,7 +274,7 @@ pub fn Host.handle(edit self, now: Millis, take event: Event) -> List<Packet<Mes
     @review()
   }
 
-  @send_calls()
+  @send_calls(holds_own: is_from_peer and @guards_call_order())
   @send_images()
   replace(edit @outbox, [])
 }
@@ -286,6 +287,7 @@ pub fn Host.next_alarm(self) -> Millis? {
       return @now + left.ceil_div(rate)
     }
 
+    if resident.sent is none and resident.process.state is :calling(_) { return @now }
     (try resident.sent).again
   })
 
@@ -383,8 +385,9 @@ fn Host.compute_until(edit self, now: Millis) {
 }
 
 // Sends each new call, and repeats those that are overdue, less often the longer they've waited.
-// A call at home is sent only once, since neither it nor its answer can be lost.
-fn Host.send_calls(edit self) {
+// A call at home is sent only once, since neither it nor its answer can be lost. If it's held, the
+// host's next alarm is in this same millisecond.
+fn Host.send_calls(edit self, holds_own: Bool) {
   claim every packet in @outbox {
     (old @outbox).has(packet) or (packet.message is :call(_) and @is_current(packet))
   }
@@ -397,6 +400,7 @@ fn Host.send_calls(edit self) {
     if resident.sent is some(sent) and not (sent.again is some(due) and due <= @now) { continue }
     call = resident.process.open_call() else continue
     home = resident.process.home
+    if holds_own and home == @id { continue }
     @outbox.push(Packet { from: @id, to: home, message: :call(call) })
 
     first = resident.sent?.first else @now

@@ -346,6 +346,31 @@ test "a job doesn't leave its reserved home on account of guests" {
   expect simulation.route(second) == [] and simulation.deputy(second).status == :finished(35_001)
 }
 
+test "with `while busy`, a peer's message doesn't change which of two jobs asks first" {
+  // Both readers ask 2ms after they start, and a report from b arrives at 753ms.
+  start = each(750..=752)
+  club = scenario.parse("""
+    host a
+    host b speed 1%
+    reserve a while busy
+    job j home a start {start}ms
+      print x
+      receive p
+    end
+    job k home a start {start}ms
+      compute 2ms
+      receive p
+    end
+    job writer home a start 1s
+      send p one
+      compute 1s
+      send p two
+    end
+    """)
+  (shared, alone) = (run(club, :share_jobs, 1), run(club, :stay_home, 1))
+  for job in [first, second] { expect shared.deputy(job).status == alone.deputy(job).status }
+}
+
 // Whole runs on random clubs with bad networks, checked against the rules in NOTES.md.
 
 // A job's script, and what it has to produce, as worked out here without any of the program's code.
