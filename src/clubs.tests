@@ -39,3 +39,18 @@ pub fn random_hosts(edit rng: random.Rng) -> Text {
 
   text
 }
+
+// Returns `reserve` statements for some of h0 and the hosts after it.
+pub fn random_reservations(edit rng: random.Rng, host_count: Int) -> Text {
+  var text = ""
+  for host in 0..host_count {
+    if rng.below(8) == 0 { text += "reserve h{host} always\n" }
+    if rng.below(2) == 0 { text += "reserve h{host} while busy\n" }
+    for _ in 0..rng.below(6) {
+      from = rng.below(40) * 250
+      text += "reserve h{host} from {from}ms to {from + rng.between(1, 8) * 250}ms\n"
+    }
+  }
+
+  text
+}

@@ -445,9 +445,9 @@ fn Simulation.expect_sound_travels(self, club: Scenario, job: JobId) {
   }
 }
 
-fn checked_run(seed: Int) -> Simulation {
+fn checked_run(seed: Int, reservations: Str = "") -> Simulation {
   (text, plans) = random_club(seed)
-  club = scenario.parse(text)
+  club = scenario.parse(text + reservations)
   var simulation = Simulation(club, :share_jobs, seed), written_at_stop = Map<JobId, Written>()
   jobs = List.filled_by(plans.size, index => JobId(index))
   while not simulation.is_over() {
@@ -485,6 +485,13 @@ fn checked_run(seed: Int) -> Simulation {
 test "the rules hold in any club" (seed: u32) {
   set_time_limit(120s)
   _ = checked_run(seed)
+}
+
+test "the rules hold in any club with reservations, and no job is left paused" (seed: u32) {
+  set_time_limit(120s)
+  var rng = random.new(seed)
+  host_count = scenario.parse(random_club(seed).0).hosts.size
+  _ = checked_run(seed, clubs.random_reservations(edit rng, host_count))
 }
 
 // True if the job is frozen, and its image has to cross one of the links that have broken for good.
