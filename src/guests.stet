@@ -39,6 +39,7 @@ fn Host.time_paused(self, resident: Resident) -> Millis? {
 // Records the pauses that have just begun or ended. A reservation can end and begin again in one
 // millisecond, or the reverse, and then the second change undoes the first.
 fn Host.note_pauses(edit self) {
+  if @residents.is_empty() { return }
   is_reserved = @is_reserved()
   if not is_reserved and @pauses.is_empty() { return }
   for resident in @residents {
