@@ -54,6 +54,11 @@ fn Host.review(edit self) {
 
 // A later report may replace this one before the next review, so the stretches end here too.
 fn Host.note_report(edit self, peer: HostId, take report: Report) {
+  claim @residents.size == old @residents.size
+  claim every index, resident in @residents {
+    identical(resident, Resident { ..(old @residents)[index], habits: resident.habits })
+  }
+
   if report.is_reserved {
     for edit resident in @residents {
       if resident.process.home != peer { resident.habits.forget(peer) }
@@ -132,6 +137,8 @@ fn Host.consider(edit self, offer: Offer) {
   claim every packet in @outbox {
     (old @outbox).has(packet) or @may_accept(:offer(offer), packet)
   }
+
+  claim if (old self).must_decline(:offer(offer), @now) { identical(@outbox, old @outbox) }
 
   job = offer.prospect.job
   if @find_resident(job) is not none or @is_cut_off(offer.home) { return }

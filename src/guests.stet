@@ -39,6 +39,8 @@ fn Host.time_paused(self, resident: Resident) -> Millis? {
 // Records the pauses that have just begun or ended. A reservation can end and begin again in one
 // millisecond, or the reverse, and then the second change undoes the first.
 fn Host.note_pauses(edit self) {
+  claim identical(self, Host { ..old self, pauses: @pauses })
+
   if @residents.is_empty() { return }
   is_reserved = @is_reserved()
   if not is_reserved and @pauses.is_empty() { return }
@@ -73,4 +75,9 @@ spec fn Host.is_reserved_at(self, time: Int) -> Bool {
   }
 
   @calendar.reservations.hold_at(time, is_busy)
+}
+
+// True if the message offers a guest, and the host is reserved at that time.
+spec fn Host.must_decline(self, message: Message, time: Int) -> Bool {
+  message is :offer(offer) and offer.home != @id and @is_reserved_at(time)
 }

@@ -56,6 +56,9 @@ pub type Host {
   offer: OpenOffer? = none,
 }
   claim @calendar.now == @now
+  claim every method {
+    identical(@calendar.reservations, (old @calendar).reservations)
+  }
 
   // No line is left in a pipe while a reader waits for it, and no job waits in two places.
   claim every parked in @parked { @home.must_wait(parked.call) }
@@ -188,14 +191,18 @@ pub fn Host.handle(edit self, now: Millis, take event: Event) -> List<Packet<Mes
   // the real home of a job that's here.
   claim every packet in result { @is_current(packet) }
 
-  // A host accepts no job while it's cut off from that job's home, and no guest while it's
-  // reserved.
+  // A host accepts no job while it's cut off from that job's home.
   claim every packet in result {
     packet.message is not :accept(_, _)
       or (old event is :message(_, message) and @may_accept(message, packet))
   }
 
-  // It judges that by the real time, and by when each host's last message really came.
+  // Nor does it accept a guest while it's reserved.
+  claim if old event is :message(_, message) and (old self).must_decline(message, now) {
+    every packet in result { packet.message is not :accept(_, _) }
+  }
+
+  // It judges those by the real time, and by when each host's last message really came.
   claim @now == now and every other: HostId {
     is_sender = old event is :message(from, _) and from == other
     @last_message.get(other) == if is_sender { some(now) } else { (old @last_message).get(other) }
@@ -337,6 +344,8 @@ fn Host.receive(edit self, from: HostId, take message: Message) {
     (old @outbox).has(packet) or @may_accept(old message, packet)
   }
 
+  claim if (old self).must_decline(old message, @now) { identical(@outbox, old @outbox) }
+
   match take message {
     :call(call) => @serve(call, from)
     :answer(job, number, answer) => @take_answer(job, number, answer)
@@ -370,6 +379,7 @@ fn Host.work_rate(self, is_reserved: Bool) -> Work {
 fn Host.compute_until(edit self, now: Millis) {
   claim @now == now
   claim @running_jobs() == (old self).running_jobs()
+  claim @is_reserved_at(now) == (old self).is_reserved_at(now)
 
   elapsed = now - @now
   if elapsed == 0 { return }

@@ -28,12 +28,8 @@ spec fn Host.time_out_of_touch(self, other: HostId) -> Int {
   if @last_message.get(other) is some(at) { @now - at } else { @now }
 }
 
-// True unless the packet accepts a job that `message` didn't offer, a job whose home is out of
-// touch, or a guest for a machine that's reserved.
+// True unless the packet accepts a job that `message` didn't offer, or whose home is out of touch.
 spec fn Host.may_accept(self, message: Message, packet: Packet<Message>) -> Bool {
   :accept(job, _) = packet.message else return true
-  message is :offer(offer)
-    and offer.prospect.job == job
-    and @is_in_touch(offer.home)
-    and (offer.home == @id or not @is_reserved_at(@now))
+  message is :offer(offer) and offer.prospect.job == job and @is_in_touch(offer.home)
 }
