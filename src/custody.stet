@@ -16,6 +16,15 @@ spec fn Host.holds(self, progress: Progress) -> Bool {
     }
 }
 
+spec fn Host.runs(self, process: Process) -> Bool {
+  any resident in @residents { identical(resident.process, process) }
+}
+
+// True if just this process is here, running or frozen, with the same work left to do.
+spec fn Host.keeps(self, process: Process) -> Bool {
+  @runs(process) or any leaving in @leaving { identical(leaving.image.process, process) }
+}
+
 // Only an image is recorded as an arrival, and its first copy leaves this host holding the process.
 spec fn Host.has_taken_in(self, message: Message, arrived_before: Map<Trip, Millis>) -> Bool {
   :image(image) = message else return identical(@arrivals, arrived_before)

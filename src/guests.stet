@@ -26,6 +26,13 @@ fn Host.guards_call_order(self) -> Bool {
     and @residents.any(resident => resident.process.home == @id and resident.sent is not none)
 }
 
+// True if a guest is here, and a reservation may have begun or ended before now with no event.
+fn Host.skips_change(self, now: Millis) -> Bool {
+  @calendar.next_change() is some(change)
+    and change < now
+    and @residents.any(resident => resident.process.home != @id)
+}
+
 // The trip that brought the job here.
 fn Resident.trip(self) -> Trip { Trip { job: @process.job, number: @moves } }
 
@@ -80,4 +87,12 @@ spec fn Host.is_reserved_at(self, time: Int) -> Bool {
 // True if the message offers a guest, and the host is reserved at that time.
 spec fn Host.must_decline(self, message: Message, time: Int) -> Bool {
   message is :offer(offer) and offer.home != @id and @is_reserved_at(time)
+}
+
+// True if the process is a guest here with computing to do, and the host is reserved at that time.
+spec fn Host.must_pause(self, process: Process, time: Int) -> Bool {
+  @runs(process)
+    and process.home != @id
+    and process.state is :computing(_)
+    and @is_reserved_at(time)
 }

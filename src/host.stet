@@ -89,6 +89,15 @@ pub type Host {
     }
   }
 
+  // Only time changes a process that has computing to do, and only a message or a stop drops it.
+  claim every method except [handle, compute_until, receive, discard] {
+    every process: Process {
+      if process.state is :computing(_) and (old self).keeps(process) {
+        @keeps(process) or @home.is_stopped(process.job)
+      }
+    }
+  }
+
   // Only an event gives a host a process, or takes one further.
   claim every method except [handle, receive, take_answer, admit] {
     every progress: Progress {
@@ -167,6 +176,7 @@ pub fn Host.new(
 // Returns the packets to send. The caller has to give the host an event by its `next_alarm`.
 pub fn Host.handle(edit self, now: Millis, take event: Event) -> List<Packet<Message>> {
   require now >= @now
+  require not @skips_change(now)
   proved require @is_between_events()
   claim @is_between_events()
 
@@ -206,6 +216,18 @@ pub fn Host.handle(edit self, now: Millis, take event: Event) -> List<Packet<Mes
   claim @now == now and every other: HostId {
     is_sender = old event is :message(from, _) and from == other
     @last_message.get(other) == if is_sender { some(now) } else { (old @last_message).get(other) }
+  }
+
+  // If it was reserved at any time since the last event, each guest that has computing to do is
+  // just as it was, here or frozen for a move, unless it has been stopped.
+  claim every time in old @now..now {
+    every process: Process {
+      if (old self).must_pause(process, time) {
+        @keeps(process)
+          or @home.is_stopped(process.job)
+          or (old event is :message(_, :stopped(jobs)) and jobs.has(process.job))
+      }
+    }
   }
 
   // Each copy of a job's latest call is answered, once that has been performed.
@@ -339,6 +361,14 @@ fn Host.receive(edit self, from: HostId, take message: Message) {
     if @holds(progress) { (old self).holds(progress) or (old message).brings(progress) }
   }
 
+  claim every process: Process {
+    if process.state is :computing(_) and (old self).runs(process) {
+      @keeps(process)
+        or @home.is_stopped(process.job)
+        or (old message is :stopped(jobs) and jobs.has(process.job))
+    }
+  }
+
   claim @has_taken_in(old message, old @arrivals)
   claim every packet in @outbox {
     (old @outbox).has(packet) or @may_accept(old message, packet)
@@ -380,6 +410,9 @@ fn Host.compute_until(edit self, now: Millis) {
   claim @now == now
   claim @running_jobs() == (old self).running_jobs()
   claim @is_reserved_at(now) == (old self).is_reserved_at(now)
+  claim every process: Process {
+    if (old self).must_pause(process, old @now) { @runs(process) }
+  }
 
   elapsed = now - @now
   if elapsed == 0 { return }
@@ -445,6 +478,10 @@ fn Host.take_answer(edit self, job: JobId, number: Size, answer: Answer) {
 fn Host.discard(edit self, jobs: [JobId]) {
   claim every progress: Progress {
     if (old self).holds(progress) { @holds(progress) != jobs.has(progress.job) }
+  }
+
+  claim every process: Process {
+    if (old self).keeps(process) { @keeps(process) or jobs.has(process.job) }
   }
 
   @residents.retain(resident => not jobs.has(resident.process.job))
