@@ -130,6 +130,7 @@ fn earliest(times: [Millis?]) -> Millis? { times.filter_map(time => time).min() 
 fn Simulation.handle(edit self, id: HostId, take event: Event) {
   proved require host.is_genuine(@hosts, @homes, id, event)
 
+  // allow(slow-guard): the check only loops if the host's alarm was missed.
   packets = @hosts[Int(id)].handle(@now, event)
   @alarms[Int(id)] = @hosts[Int(id)].next_alarm()
   proof host.keeps_history(old @hosts, @hosts, Int(id))
