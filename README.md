@@ -44,6 +44,9 @@ is a comment. Settings in brackets are optional, and are shown with their defaul
 | `network [latency 2ms] [jitter 0ms] [bandwidth 100MB/s] [loss 0%] [duplicates 0%]` | Every link |
 | `link HOST HOST` and the same settings | How one link differs. It goes after `network` |
 | `outage HOST HOST from TIME to TIME` | That link loses everything for a while |
+| `reserve HOST from TIME to TIME` | Keeps the host for its own jobs, from the first time until just before the second |
+| `reserve HOST while busy` | The same, whenever one of its own jobs is on it, computing or not |
+| `reserve HOST always` | The same, for the whole run |
 | `file HOST NAME TEXT` | Adds a line to a file before the run |
 | `job NAME home HOST [start 0s] [memory 1MB]`, its steps, and `end` | A job |
 | `stop JOB at TIME` | A stop signal, given at the job's home |
@@ -81,6 +84,21 @@ a half hours take about four seconds.
   waiting for an answer on a host that's cut off from its home, that call is expected to take as
   long again as the silence has lasted. That counts in the saving of a move to any host that can
   hear home. Silence doesn't move a job that's computing, and counts for nothing once home is heard.
+- **Reservations** (src/reservations.stet, src/guests.stet). A *guest* is a job on a host that isn't
+  its home. A host may have many reservations, and those that overlap or touch act as one. While
+  it's reserved it accepts no guest, but takes in one that it had accepted. While its latest report
+  says so, no host offers it a guest, and the time that each would have saved there is reset to
+  nothing. Its guests get no processor time, and their memory doesn't slow it. When a job weighs its
+  own home, guests don't count in the load if that's reserved or has `while busy`.
+- **Pauses.** A guest on a reserved host carries on with its calls, and is *paused* once it has to
+  compute. It's expected to stay paused as long again, so any move saves the length of the pause.
+  Of the hosts that are worth their cost, home included, it picks the one where it would compute
+  fastest, then the cheapest, then the first declared. Its travels show `paused on HOST`, and
+  `resumed on HOST` if the reservation ends first.
+
+No host looks ahead at reservations, even its own. So a guest may arrive just as one starts, or
+leave just before one ends. A reservation never keeps a run going, and doesn't change "with no
+moves".
 
 A short outage or a lossy link can look like a broken one, and so cause a needless move. A job still
 waits out an outage if its host can reach no other that hears its home. And a job that's frozen for
@@ -118,6 +136,10 @@ Proved of one host, for any event that it's given (`Host.handle` in src/host.ste
 - **Outages.** Each offer names its job's real home. A host sends an acceptance only for the job
   that it has just been offered, and only if it is that home, or has had a message from it in the
   last 2s.
+- **Reservations.** A host sends no acceptance for a guest while it's reserved. If it was reserved
+  at any time since its last event, each guest that had computing to do is exactly as it was, there
+  or frozen for a move, unless it has been stopped. So it neither computes nor loses work. A guest
+  whose pause is on record leaves only on a move whose saving is that pause's length.
 - **Pipes.** Each line is given out once, oldest first, and none is left in a pipe while a reader
   waits. It goes to the reader whose call reached home first, at home if that's running there.
 - **Keeping a process.** A host holds a process at the same call until that call is answered, the
@@ -126,7 +148,8 @@ Proved of one host, for any event that it's given (`Host.handle` in src/host.ste
 
 Also proved:
 - A move is never approved to a host that is estimated to be no faster for the job and no quicker at
-  calling home. A call that's waiting out a silence counts as taking at least that long.
+  calling home, unless the job is paused. A call that's waiting out a silence counts as taking at
+  least that long.
 - An answer takes a process past just that call, and only ends it if it answers the exit.
 - A home counts its jobs as done exactly when each has ended or waits on an empty pipe.
 
@@ -142,7 +165,12 @@ simulated time:
 - That the estimates are near the truth, and use the right loads and the right link's settings.
 - The offers, and that jobs spread out, come back and go round an outage. That includes what a
   report says of silence, which hosts are passed over for that, and when a silence counts.
+- That with `while busy`, a host's own jobs take exactly their time "with no moves" if none moves.
+- That a paused guest resumes or gets away, and where it goes. That pauses are recorded and shown at
+  the right times, and that guests' memory doesn't count, which src/owners.tests compares with a
+  plain model. What a report says of a reservation, and what other hosts do about that.
 - The scenario reader, the timing, the report, and that a seed repeats it.
 
 Arithmetic and indexes that the compiler couldn't prove safe are checked at run time. So is each
-plain `require` and `where` that it couldn't, such as that a job starts only once.
+plain `require` and `where` that it couldn't, such as that a job starts only once, and that a host
+with a guest gets an event whenever a timed reservation begins or ends.
