@@ -1,7 +1,11 @@
 # Notes
 
 ## Open questions
-None are open. The owner has decided these:
+- **Should a recall override rule 2?** The ticket doesn't say so, and the rule is kept. A recalled job
+  that's away is weighed like a paused guest, so it waits for as long as its move will take before it
+  leaves. A large job would be home in half the time without that wait.
+
+The owner has decided these:
 - **A stop is final.** No signal continues a job.
 - **Hosts don't crash.** Messages are lost, delayed, repeated and cut off, but hosts keep running.
 - **A pipe belongs to one home,** as a file does. Its two ends may then move anywhere.
@@ -30,6 +34,9 @@ None are open. The owner has decided these:
     moves".
 14. A paused guest loses no work, isn't left paused for ever, and moves only when its estimated
     saving exceeds the cost.
+15. Once my recalled job is at home, it never leaves.
+16. A recalled job that's away comes home unless it ends first, even if messages are lost, and it
+    loses no work. Once its host has heard of the recall, it does no more computing there.
 
 ## Other rules
 - Computing jobs share a processor equally. If a host's jobs need n times its memory, it's n times
@@ -60,6 +67,14 @@ None are open. The owner has decided these:
 - If a guest is paused or resumed between an offer and its acceptance, it's weighed as it then is.
 - A paused guest counts for less and less in its host's load, like any job that isn't computing.
 - Where guests don't count in a home's load, nor do those that it has accepted and still expects.
+- In one millisecond, a recall comes after starts and stops, and before messages. So it has no line
+  if its job is stopped then, but has one if its job finishes then.
+- A job that's frozen for a move from home is already on its way. If it's recalled, it goes there
+  and comes back.
+- Once its host has heard of its recall, a guest gets no more lines for pausing or resuming. Its
+  memory counts there until it leaves, unless the host is reserved.
+- A recall doesn't keep a run going even for a stuck job, which may so be left away from home. A
+  recall that's due after the run's end has no line.
 - `read` gives an empty line if the file is missing or has no more lines. Each job keeps its own
   position in each file.
 - Pipes have no size limit. The reader whose call reached home first gets the next line.
