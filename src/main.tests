@@ -946,3 +946,16 @@ test "the evening's best machine is its owner's while it's busy" with scenarios 
     expect stdout.contains("output\n  | pass 1\n  | pass 2\n  | pass 3\n  | pass 4\n\n")
   })
 }
+
+// Recalls.
+
+test "a recall before its job's start, or of an undeclared job, is a mistake" with scenarios {
+  (input, line) = each(
+    ("host a\njob j home a start 2s\ncompute 5s\nend\nrecall j at 1999ms\n", "line 5"),
+    ("host a\njob j home a\ncompute 5s\nend\nrecall j at 1s\nrecall k at 1s\n", "line 6"),
+  )
+  with_tool(() => {
+    result = run_command("", input: input)
+    expect result.exit_code == 1 and result.stdout == "" and result.stderr.contains(line)
+  })
+}

@@ -16,7 +16,15 @@ pub data Workstation {
   reservations: Reservations = Reservations {},
 }
 
-pub data Job { name: Text, home: HostId, start: Delay, memory: Megabytes, script: List<Step> }
+pub data Job {
+  name: Text,
+  home: HostId,
+  start: Delay,
+  memory: Megabytes,
+  script: List<Step>,
+  recall_at: Delay? = none,  // the earliest, since only that one counts
+}
+
 pub data Stop { job: JobId, at: Delay }
 
 pub type Scenario {
@@ -44,6 +52,7 @@ pub fn parse(text: Str) -> Scenario {
       "file" => scenario.read_file(edit words)
       "job" => scenario.read_job(edit words, edit lines)
       "stop" => scenario.read_stop(edit words)
+      "recall" => scenario.read_recall(edit words)
       other => fail words.mistake("`{other}` isn't a statement")
     }
 
@@ -155,13 +164,24 @@ fn Scenario.read_job(edit self, edit words: Words, edit lines: Deque<Words>) {
 }
 
 fn Scenario.read_stop(edit self, edit words: Words) {
+  (job, at) = @read_job_and_time(edit words)
+  @stops.push(Stop { job, at })
+}
+
+fn Scenario.read_recall(edit self, edit words: Words) {
+  (id, at) = @read_job_and_time(edit words)
+  edit job = @jobs[Int(id)]
+  job.recall_at = min(at, job.recall_at else at)
+}
+
+fn Scenario.read_job_and_time(self, edit words: Words) -> (JobId, Delay) {
   name = words.word("a job's name")
   index = @jobs.find_where(job => job.name == name)
     else fail words.mistake("there's no job `{name}` above this line")
   words.keyword("at")
   at = words.time()
   if at < @jobs[index].start { fail words.mistake("`{name}` hasn't started by then") }
-  @stops.push(Stop { job: JobId(index), at })
+  (JobId(index), at)
 }
 
 fn Scenario.read_host_name(self, edit words: Words) -> HostId {

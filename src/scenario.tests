@@ -17,6 +17,9 @@ const sample = """
     end
   end
   stop j at 2s
+  recall j at 4s
+  recall j at 3s
+  recall j at 5s
   """
 
 test "each kind of statement" {
@@ -35,7 +38,8 @@ test "each kind of statement" {
     == [Reservations { spans, while_busy: true }, Reservations {}, Reservations { always: true }]
 
   script: List<Step> = [:repeat(2), :compute(1_000_000), :end]
-  expect scenario.jobs == [Job { name: "j", home: b, start: 2000, memory: 30, script }]
+  expect scenario.jobs
+    == [Job { name: "j", home: b, start: 2000, memory: 30, script, recall_at: 3000 }]
   expect scenario.stops == [Stop { job: JobId(0), at: 2000 }]
 }
 
@@ -69,6 +73,11 @@ expect mistake_in("job j home a") == "3: this has no `end`"
 expect mistake_in("job j home a\nend\njob j home b\nend") == "5: there's already a job `j`"
 expect mistake_in("stop j at 1s") == "3: there's no job `j` above this line"
 expect mistake_in("job j home a start 2s\nend\nstop j at 1s") == "5: `j` hasn't started by then"
+expect mistake_in("recall j at 1s") == "3: there's no job `j` above this line"
+expect mistake_in("job j home a start 2s\nend\nrecall j at 1s") == "5: `j` hasn't started by then"
+expect mistake_in("recall") == "3: expected a job's name"
+expect mistake_in("job j home a\nend\nrecall j") == "5: expected `at`"
+expect mistake_in("job j home a\nend\nrecall j at 1s to b") == "5: unexpected `to b`"
 
 test "a damaged scenario is read or refused, with no panic" (position: u16, new_byte: u8?) {
   var bytes = copy sample.bytes
