@@ -175,8 +175,10 @@ fn Host.weigh(self, resident: Resident, here: Site, peer: HostId, report: Report
 
   claim if result is some(move) and @time_paused(resident) is some(time) { move.saving == time }
 
-  // An offer from a job's home would itself put the peer in touch with that.
   home = resident.process.home
+  if @recalls.has(resident.process.job) { return none }
+
+  // An offer from a job's home would itself put the peer in touch with that.
   if home != @id and report.cut_off_from.value.has(home) { return none }
   if report.is_reserved and peer != home { return none }
 

@@ -1,6 +1,6 @@
 // The rules that each workstation follows. A host knows only its own state and the events that it's
 // given, and all that it can do is send packets.
-part balancing, custody, guests, relaying, silence, transfers, whole_club
+part balancing, custody, guests, recalls, relaying, silence, transfers, whole_club
 
 import ./habits { Habits }
 import ./home { Answer, Call, Files, Home, pipe_after }
@@ -24,7 +24,12 @@ pub type Message =
   | image(Box<Image>)        // It's boxed, since it would make every other message as large.
   | arrived(Trip)
 
-pub type Event = start(Process) | stop(JobId) | message(from: HostId, Message) | alarm
+pub type Event =
+  | start(Process)
+  | stop(JobId)
+  | recall(JobId)
+  | message(from: HostId, Message)
+  | alarm
 
 // A process that's running here, and what this host keeps about it.
 type Resident { process: Process, moves: Size = 0, sent: Sent? = none, habits: Habits = Habits() }
@@ -38,6 +43,7 @@ pub type Host {
   pub readonly departures: List<Departure> = [],
   pub readonly arrivals: Map<Trip, Millis> = Map(),
   pub readonly pauses: Map<Trip, List<Pause>> = Map(),  // by the trip that brought each guest
+  pub readonly recalls: Map<JobId, Millis> = Map(),     // when this host first heard of each
   machine: Machine,
   wiring: Wiring,
   now: Millis = 0,
@@ -185,7 +191,7 @@ pub fn Host.handle(edit self, now: Millis, take event: Event) -> List<Packet<Mes
     :message(_, :call(call)) => @home.follows(old @home, call)
     :start(process) => @home.changes_only_deputy(process.job, old @home)
     :stop(job) => @home.changes_only_deputy(job, old @home)
-    :message(_, _) | :alarm => identical(@home, old @home)
+    :recall(_) | :message(_, _) | :alarm => identical(@home, old @home)
   }
 
   // A stop takes effect as it's given, and from then on that job's calls change nothing.
@@ -259,7 +265,7 @@ pub fn Host.handle(edit self, now: Millis, take event: Event) -> List<Packet<Mes
   claim match old event {
     :message(_, message) => @has_taken_in(message, old @arrivals)
     :start(process) => @holds(progress_of(process, 0)) and identical(@arrivals, old @arrivals)
-    :stop(_) | :alarm => identical(@arrivals, old @arrivals)
+    :stop(_) | :recall(_) | :alarm => identical(@arrivals, old @arrivals)
   }
 
   // No process appears, or gets further, unless the event accounts for it.
@@ -268,7 +274,7 @@ pub fn Host.handle(edit self, now: Millis, take event: Event) -> List<Packet<Mes
       match old event {
         :message(_, message) => message.brings(progress)
         :start(process) => progress == progress_of(process, 0)
-        :stop(_) | :alarm => false
+        :stop(_) | :recall(_) | :alarm => false
       }
     }
   }
@@ -278,6 +284,7 @@ pub fn Host.handle(edit self, now: Millis, take event: Event) -> List<Packet<Mes
   }
 
   is_from_peer = event is :message(from, _) and from != @id
+  is_recall = event is :recall(_)
   @compute_until(now)
   @note_pauses()
   match take event {
@@ -286,6 +293,7 @@ pub fn Host.handle(edit self, now: Millis, take event: Event) -> List<Packet<Mes
       @residents.push(Resident { process })
     }
     :stop(job) => @stop(job)
+    :recall(job) => @recall(job)
     :message(from, message) => {
       @last_message[from] = now
       @receive(from, message)
@@ -303,7 +311,8 @@ pub fn Host.handle(edit self, now: Millis, take event: Event) -> List<Packet<Mes
     @review()
   }
 
-  @send_calls(holds_own: is_from_peer and @guards_call_order())
+  // The run with no moves has no recalls, so one mustn't change the order of this host's own calls.
+  @send_calls(holds_own: is_recall or (is_from_peer and @guards_call_order()))
   @send_images()
   replace(edit @outbox, [])
 }

@@ -959,3 +959,195 @@ test "a recall before its job's start, or of an undeclared job, is a mistake" wi
     expect result.exit_code == 1 and result.stdout == "" and result.stderr.contains(line)
   })
 }
+
+test "a job that's recalled as it starts never leaves" with scenarios {
+  input = """
+    host a
+    host b speed 400%
+    job j home a
+      compute 10s
+      append log done
+    end
+    recall j at 0s
+    """
+  stdout = """
+    job j
+         0.000s  started at home on a
+         0.000s  recalled
+        10.003s  finished
+
+    file log on a
+      | done
+
+    job    moves     took  with no moves  result
+    j          0  10.003s        10.003s  even
+    total                                 even
+
+    network: 39 messages sent, 0 duplicated, 0 lost
+
+    """
+  expect_report(input, stdout)
+}
+
+test "a recalled job stays at home though a peer has accepted it" with scenarios {
+  input = """
+    host a
+    host b speed 400%
+    job j home a
+      compute 4s
+    end
+    recall j at 1003ms
+    """
+  stdout = """
+    job j
+         0.000s  started at home on a
+         1.003s  recalled
+         4.001s  finished
+
+    job    moves    took  with no moves  result
+    j          0  4.001s         4.001s  even
+    total                                even
+
+    network: 17 messages sent, 0 duplicated, 0 lost
+
+    """
+  expect_report(input, stdout)
+}
+
+test "a recalled job counts in its home's load, and another job leaves" with scenarios {
+  input = """
+    host a
+    host b speed 400%
+    job mine home a
+      compute 6s
+    end
+    job other home a memory 10MB
+      compute 6s
+    end
+    recall mine at 0s
+    """
+  stdout = """
+    job mine
+         0.000s  started at home on a
+         0.000s  recalled
+         6.504s  finished
+
+    job other
+         0.000s  started at home on a
+         1.006s  left for b, to save about 0.438s at a cost of 0.103s
+         1.109s  arrived on b
+         2.487s  finished
+
+    job    moves    took  with no moves  result
+    mine       0  6.504s        12.001s  gained 5.497s
+    other      1  2.487s        12.001s  gained 9.514s
+    total                                gained 15.011s
+
+    network: 31 messages sent, 0 duplicated, 0 lost
+
+    """
+  expect_report(input, stdout)
+}
+
+test "a job that's recalled after it has come home stays there" with scenarios {
+  input = """
+    host a
+    host b speed 400%
+    network latency 20ms
+    job j home a
+      compute 4s
+      repeat 500
+        write count $round
+      end
+      compute 8s
+      print done
+    end
+    recall j at 3500ms
+    """
+  stdout = """
+    job j
+         0.000s  started at home on a
+         1.042s  left for b, to save about 0.375s at a cost of 0.031s
+         1.073s  arrived on b
+         2.292s  left for a, to save about 0.212s at a cost of 0.031s
+         2.323s  back home on a
+         3.500s  recalled
+        11.304s  finished
+      output
+      | done
+
+    file count on a
+      | 500
+
+    job    moves     took  with no moves  result
+    j          2  11.304s        13.003s  gained 1.699s
+    total                                 gained 1.699s
+
+    network: 76 messages sent, 0 duplicated, 0 lost
+
+    """
+  expect_report(input, stdout)
+}
+
+test "only the earliest recall of a running job counts, and a stop still works" with scenarios {
+  input = """
+    host a
+    host b speed 400%
+    job short home a
+      compute 5s
+    end
+    job late home a start 4s
+      compute 9s
+    end
+    recall short at 3s
+    recall late at 5s
+    recall late at 4s
+    stop late at 7s
+    """
+  stdout = """
+    job short
+         0.000s  started at home on a
+         1.006s  left for b, to save about 0.375s at a cost of 0.013s
+         1.019s  arrived on b
+         2.021s  finished
+
+    job late
+         4.000s  started at home on a
+         4.000s  recalled
+         7.000s  stop acknowledged at home
+
+    job    moves     took  with no moves  result
+    short      1   2.021s         6.001s  gained 3.980s
+    late       0  stopped        stopped  -
+    total                                 gained 3.980s
+
+    network: 35 messages sent, 0 duplicated, 0 lost
+
+    """
+  expect_report(input, stdout)
+}
+
+test "a recall doesn't keep a run going, nor make it wait for a stop that's too late"
+    with scenarios {
+  club = "host a\nhost b\njob j home a\n{each("receive p", "compute 1s")}\nend\njob k home a\nend\n"
+  late = "recall j at 1h\n" + each("", "stop k at 2h")
+  with_tool(() => {
+    expect run_command("", input: club + late) == run_command("", input: club)
+  })
+}
+
+test "a recall has a line if its job is still running, as that millisecond's messages come"
+    with scenarios {
+  // A later job keeps the run going.
+  (steps, stop, is_shown) = each(
+    ("compute 998ms", "", false),
+    ("compute 999ms", "", true),
+    ("receive p", "", true),
+    ("compute 2s", "stop j at 1000ms", false),
+    ("compute 2s", "stop j at 1001ms", true),
+  )
+  input = "host a\njob j home a\n{steps}\nend\njob k home a start 5s\nend\nrecall j at 1s\n{stop}"
+  with_tool(() => {
+    expect run_command("", input: input).stdout.contains("1.000s  recalled\n") == is_shown
+  })
+}

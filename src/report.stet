@@ -30,13 +30,18 @@ fn printable(line: Str) -> Text { printf.replace_control_chars(line.replace("\t"
 fn job_section(scenario: Scenario, run: Simulation, id: JobId) -> Text {
   job = scenario.job(id)
   start = Entry { at: job.start, text: "started at home on {scenario.host(job.home).name}" }
+  var given: List<Entry> = [start]
+  if run.hosts[Int(job.home)].recalls.get(id) is some(at) {
+    given.push(Entry { at, text: "recalled" })
+  }
+
   status = run.deputy(id).status
   legs = run.travels(id).flat_map(leg => {
     leg_entries(scenario, leg) + pause_entries(scenario, leg, status)
   })
 
   // A process can still be traveling after its deputy has finished or been stopped.
-  entries = ([start] + legs + [ending(scenario, run, id)]).sorted_by(entry => entry.at)
+  entries = (given + legs + [ending(scenario, run, id)]).sorted_by(entry => entry.at)
 
   var section = "job {job.name}\n"
   for entry in entries {

@@ -1,5 +1,5 @@
-// Drives the hosts: it keeps the clock, starts and stops jobs, and carries packets over the
-// network.
+// Drives the hosts: it keeps the clock, starts, stops and recalls jobs, and carries packets over
+// the network.
 import ./home { Deputy }
 import ./host { Event, Host, Message, Pause, Slot }
 import ./network { Network, Packet }
@@ -16,6 +16,9 @@ pub type Policy = share_jobs | stay_home
 // Something that a user does at a host.
 type Action { at: Millis, host: HostId, event: Event }
 
+// Unlike an action, it never keeps a run going.
+type Recall { at: Millis, home: HostId, job: JobId }
+
 // One move of a job. It may not have arrived if the job was stopped, or the run ended first.
 // The pauses are those on the host that it went to.
 pub data Leg { move: Move, left: Millis, arrived: Millis?, pauses: List<Pause> }
@@ -26,6 +29,7 @@ pub type Simulation {
   pub readonly network: Network<Message>,
   alarms: List<Millis?>,           // each host's `next_alarm`
   actions: Deque<Action>,          // in order of time
+  recalls: Deque<Recall>,          // in order of time
   homes: ProofOnly<List<HostId>>,  // each job's home
 }
   claim host.skip_no_call(@hosts)
@@ -50,7 +54,7 @@ pub proof fn no_job_runs_in_two_places(simulation: Simulation, a: Slot, b: Slot)
 }
 
 pub fn Simulation.new(scenario: Scenario, policy: Policy, seed: Int) -> Simulation {
-  var hosts = List<Host>(), actions = List<Action>()
+  var hosts = List<Host>(), actions = List<Action>(), recalls = List<Recall>()
   ids = List.filled_by(scenario.hosts.size, index => HostId(index))
   for id in ids {
     station = scenario.host(id)
@@ -62,6 +66,9 @@ pub fn Simulation.new(scenario: Scenario, policy: Policy, seed: Int) -> Simulati
   for index, job in scenario.jobs {
     process = Process(JobId(index), job.home, job.memory, job.script)
     actions.push(Action { at: job.start, host: job.home, event: :start(process) })
+    if policy is :share_jobs and job.recall_at is some(at) {
+      recalls.push(Recall { at, home: job.home, job: JobId(index) })
+    }
   }
 
   for stop in scenario.stops {
@@ -75,6 +82,7 @@ pub fn Simulation.new(scenario: Scenario, policy: Policy, seed: Int) -> Simulati
     hosts,
     network: network.new<Message>(scenario.wiring, scenario.outages, seed),
     actions: Deque.of(actions),
+    recalls: Deque.of(recalls.sorted_by(recall => recall.at)),
     homes: proof_only(scenario.jobs.map(job => job.home)),
   }
 }
@@ -95,14 +103,24 @@ pub fn Simulation.is_out_of_time(self) -> Bool { @now == end_of_time }
 
 // Moves the clock on to the next moment at which something happens, and does all that's due.
 pub fn Simulation.step(edit self) {
-  next = earliest([earliest(@alarms), @actions.first()?.at, @network.next_arrival()])
-    else panic("a job that isn't over has an alarm or a packet to come")
+  next = earliest([
+    earliest(@alarms),
+    @actions.first()?.at,
+    @recalls.first()?.at,
+    @network.next_arrival(),
+  ]) else panic("a job that isn't over has an alarm or a packet to come")
   @now = min(next, end_of_time)
 
   while @actions.first() is some(action) and action.at == @now {
     @handle(action.host, action.event)
     @actions.pop_front()
     @drop_late_stops()
+  }
+
+  while @recalls.first() is some(recall) and recall.at == @now {
+    is_running = @hosts[Int(recall.home)].home.is_running(recall.job)
+    if is_running { @handle(recall.home, :recall(recall.job)) }
+    @recalls.pop_front()
   }
 
   while @network.deliver(@now) is some(packet) {

@@ -371,6 +371,32 @@ test "with `while busy`, a peer's message doesn't change which of two jobs asks 
   for job in [first, second] { expect shared.deputy(job).status == alone.deputy(job).status }
 }
 
+// Recalled jobs.
+
+test "a recall doesn't change which of two jobs asks first" {
+  // Both readers ask 2ms after they start.
+  club = scenario.parse("""
+    host a
+    {each("", "reserve a while busy")}
+    job j home a
+      print x
+      receive p
+    end
+    job k home a
+      compute 2ms
+      receive p
+    end
+    job writer home a start 1s
+      send p one
+      compute 1s
+      send p two
+    end
+    recall {each("j", "k")} at {each(0..=3)}ms
+    """)
+  (shared, alone) = (run(club, :share_jobs, 1), run(club, :stay_home, 1))
+  for job in [first, second] { expect shared.deputy(job).status == alone.deputy(job).status }
+}
+
 // Whole runs on random clubs with bad networks, checked against the rules in NOTES.md.
 
 // A job's script, and what it has to produce, as worked out here without any of the program's code.
