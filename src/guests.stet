@@ -53,6 +53,7 @@ fn Host.note_pauses(edit self) {
   if not is_reserved and @pauses.is_empty() { return }
   for resident in @residents {
     if resident.process.home == @id or resident.process.state is not :computing(_) { continue }
+    if @recalls.has(resident.process.job) { continue }  // It won't compute here again.
     if is_reserved {
       begin_pause(edit @pauses.get_or_insert(resident.trip(), []), @now)
     } else if edit @pauses.get(resident.trip()) is some(pauses) {

@@ -17,6 +17,7 @@ pub type Message =
   | call(Call)
   | answer(job: JobId, number: Size, Answer)
   | stopped(List<JobId>)
+  | recalled(List<JobId>)  // asks for these jobs to be sent home
   | report(Report)
   | offer(Offer)
   | accept(JobId, Report)
@@ -308,6 +309,7 @@ pub fn Host.handle(edit self, now: Millis, take event: Event) -> List<Packet<Mes
 
   if @next_review is some(due) and due <= now {
     @announce_stops()
+    @announce_recalls(@recalls.keys())
     @review()
   }
 
@@ -321,7 +323,8 @@ pub fn Host.next_alarm(self) -> Millis? {
   is_reserved = @is_reserved()
   rate = @work_rate(is_reserved)
   var alarms = @residents.filter_map(resident => {
-    if resident.process.state is :computing(left) and resident.may_compute(@id, is_reserved) {
+    if resident.process.state is :computing(left)
+        and resident.may_compute(@id, is_reserved, @recalls) {
       return @now + left.ceil_div(rate)
     }
 
@@ -346,7 +349,7 @@ fn Host.send(edit self, to: HostId, take message: Message) {
 }
 
 fn Host.broadcast(edit self, message: Message) {
-  proved require message is :report(_)
+  proved require message is :report(_) | :recalled(_)
     or (message is :stopped(jobs) and every job in jobs { @home.is_stopped(job) })
 
   for to in @peers { @outbox.push(Packet { from: @id, to, message }) }
@@ -389,6 +392,7 @@ fn Host.receive(edit self, from: HostId, take message: Message) {
     :call(call) => @serve(call, from)
     :answer(job, number, answer) => @take_answer(job, number, answer)
     :stopped(jobs) => @discard(jobs)
+    :recalled(jobs) => for job in jobs { @send_home(job) }
     :report(report) => @note_report(from, report)
     :offer(offer) => @consider(offer)
     :accept(job, report) => @take_acceptance(from, job, report)
@@ -400,16 +404,22 @@ fn Host.receive(edit self, from: HostId, take message: Message) {
 
 // Running processes
 
-fn Resident.may_compute(self, host: HostId, is_reserved: Bool) -> Bool {
-  not is_reserved or @process.home == host
+fn Resident.may_compute(
+  self,
+  host: HostId,
+  is_reserved: Bool,
+  recalls: Map<JobId, Millis>,
+) -> Bool {
+  @process.home == host or not (is_reserved or recalls.has(@process.job))
 }
 
 fn Host.work_rate(self, is_reserved: Bool) -> Work {
   var computing = 0, memory = 0
   for resident in @residents {
-    if not resident.may_compute(@id, is_reserved) { continue }
-    if resident.process.state is :computing(_) { computing += 1 }
+    if is_reserved and resident.process.home != @id { continue }
     memory += resident.process.memory
+    if resident.process.state is not :computing(_) { continue }
+    if resident.may_compute(@id, is_reserved, @recalls) { computing += 1 }
   }
 
   @machine.work_rate(Load { busy: computing * fully_busy, memory })
@@ -428,7 +438,8 @@ fn Host.compute_until(edit self, now: Millis) {
   is_reserved = @is_reserved()
   share = @work_rate(is_reserved) * elapsed
   for edit resident in @residents {
-    work = if resident.may_compute(@id, is_reserved) { resident.process.compute(share) } else { 0 }
+    may_compute = resident.may_compute(@id, is_reserved, @recalls)
+    work = if may_compute { resident.process.compute(share) } else { 0 }
     resident.habits.note_time(elapsed, work)
   }
 

@@ -561,6 +561,73 @@ test "a job leaves guests out of its home's load, if that's reserved or has `whi
     == if is_left_out { 15 } else { 75 }
 }
 
+// Recalls.
+
+fn recalls_in(packets: [Packet<Message>]) -> List<(HostId, List<JobId>)> {
+  packets.filter_map(packet => if packet.message is :recalled(jobs) {
+    (packet.to, jobs)
+  } else {
+    none
+  })
+}
+
+test "home repeats a recall to every peer, until the job is back or has ended" {
+  var home = host_of_three(here), away = idle_host(there)
+  for job in [ann, bob] { home.start_job(0, job, [long_work]) }
+  _ = away.hear(here, home.push_out(ann, there))
+  news: List<(HostId, List<JobId>)> = [(there, [ann]), (beyond, [ann])]
+  expect recalls_in(home.handle(1, :recall(ann))) == news
+  expect home.handle(2, :recall(bob)) == [] and home.handle(3, :recall(ann)) == []
+  expect recalls_in(home.handle(500, :alarm)) == news
+
+  _ = home.handle(
+    501,
+    each<Event>(
+      :message(there, away.push_out(ann, here)),
+      :message(there, call(ann, 0, :exit)),
+      :stop(ann),
+    ),
+  )
+  expect recalls_in(home.handle(1000, :alarm)) == []
+}
+
+test "a recalled guest leaves on news that comes after a wait longer than its move" {
+  // A job of 10MB takes 103ms to move.
+  (now, savings) = each<(Millis, List<Millis>)>((113, []), (114, [104]))
+  var host = host_with_guest(each<List<Step>>([long_work], [:call(:receive("p"))]))
+  for at in [10, 50, now] { _ = host.handle(at, :message(there, :recalled([ann]))) }
+  expect host.departures.map(each => each.move.saving) == savings
+  expect host.departures.all(each => each.move.to == there)
+}
+
+test "a recalled guest that has asked to exit finishes where it is" {
+  var host = host_with_guest([])
+  for at in [0, 400] { _ = host.handle(at, :message(there, :recalled([ann]))) }
+  expect host.running_jobs() == [ann]
+}
+
+test "a recalled guest gives up the processor but not its memory, even if the news came first" {
+  is_news_first = each(false, true)
+  var home = idle_host(there), host = Host(here, Machine { memory: 10 }, Wiring {}, Map())
+  home.start_job(0, ann, [:compute(work_per_ms)])
+  var messages: List<Message> = [home.push_out(ann, here), :recalled([ann])]
+  if is_news_first { messages.reverse() }
+  for message in messages { _ = host.hear(there, message) }
+  host.start_job(0, bob, [:compute(100 * work_per_ms)])
+  expect host.next_alarm() == 200
+  _ = host.handle(200, :alarm)
+  expect host.residents[0].process.state == :computing(work_per_ms)
+}
+
+test "a guest that's recalled between its offer and the acceptance doesn't go there" {
+  var host = host_with_guest([long_work])
+  _ = host.hear(beyond, :report(quiet_report()))
+  expect host.offers_at(500) == [ann]
+  _ = host.hear(there, :recalled([ann]))
+  _ = host.hear(beyond, :accept(ann, quiet_report()))
+  expect host.running_jobs() == [ann] and host.offers_at(1000) == []
+}
+
 // Readers and a writer who share a pipe, in a club where jobs move at random, and any message can
 // be lost, or can arrive at any later time and any number of times.
 

@@ -1151,3 +1151,47 @@ test "a recall has a line if its job is still running, as that millisecond's mes
     expect run_command("", input: input).stdout.contains("1.000s  recalled\n") == is_shown
   })
 }
+
+test "a job that's recalled while it's away comes home, and loses no work" with scenarios {
+  // It does 1.006s of its work before it leaves, 7.936s on b, and the other 11.058s at home.
+  input = """
+    host a
+    host b speed 400%
+    job j home a
+      compute 20s
+    end
+    recall j at 3s
+    """
+  stdout = """
+    job j
+         0.000s  started at home on a
+         1.006s  left for b, to save about 0.375s at a cost of 0.013s
+         1.019s  arrived on b
+         3.000s  recalled
+         3.503s  left for a, to save about 0.500s at a cost of 0.013s
+         3.516s  back home on a
+        14.575s  finished
+
+    job    moves     took  with no moves  result
+    j          2  14.575s        20.001s  gained 5.426s
+    total                                 gained 5.426s
+
+    network: 66 messages sent, 0 duplicated, 0 lost
+
+    """
+  expect_report(input, stdout)
+}
+
+test "a guest that has been recalled doesn't resume, and isn't paused again" with scenarios {
+  reservations = "reserve b from 10s to 11s\nreserve b from 12s to 12500ms\n"
+  expect_pause_lines(large_guest + reservations + "recall j at 10500ms", ["10.000s  paused on b"])
+}
+
+test "a recalled job can be stopped while it's held, on its way or back home" with scenarios {
+  // It leaves b at 13.503s, and is home at 16.506s.
+  (at, legs) = each((12, 1), (15, 2), (18, 2))
+  with_tool(() => {
+    stdout = run_command("", input: large_guest + "recall j at 10s\nstop j at {at}s").stdout
+    expect stdout.count("left for") == legs and stdout.contains("{at}.000s  stop acknowledged")
+  })
+}

@@ -69,6 +69,20 @@ pub fn weigh(prospect: Prospect, here: Site, there: Site, link: Link) -> Move? {
   Move { job: prospect.job, from: here.host, to: there.host, saving: saved, cost }
 }
 
+// A recalled job that's away is expected, like a paused guest, to be held for as long again.
+pub fn weigh_return(
+  job: JobId,
+  memory: Megabytes,
+  time_held: Millis,
+  from: HostId,
+  home: HostId,
+  link: Link,
+) -> Move? {
+  cost = transfer_time(link, memory)
+  if time_held <= cost { return none }
+  Move { job, from, to: home, saving: time_held, cost }
+}
+
 pub fn saving(prospect: Prospect, here: Site, there: Site) -> Millis {
   // A paused guest is expected to stay paused for as long again.
   if prospect.time_paused is some(time) { return time }

@@ -1,7 +1,34 @@
-// Keeps a recalled job at home.
+// Brings a recalled job home, and keeps it there.
+//
+// A home never refuses a job that it has recalled, so its news stands in for an acceptance. That
+// also shows that the link is working, and doesn't have to wait its turn among a host's offers.
 part of host
 
 fn Host.recall(edit self, job: JobId) {
   if not @home.is_running(job) or @recalls.has(job) { return }
   @recalls[job] = @now
+  @announce_recalls([job])
+}
+
+// As with a stop, home tells every host, and does so again at each review until the job is back.
+fn Host.announce_recalls(edit self, recalled: [JobId]) {
+  away = recalled.filter(job => @home.is_running(job) and @find_resident(job) is none)
+  if not away.is_empty() { @broadcast(:recalled(away)) }
+}
+
+// A host remembers the news even if it doesn't have the job, which may be on its way here.
+fn Host.send_home(edit self, job: JobId) {
+  if not @recalls.has(job) { @recalls[job] = @now }
+  resident = @residents[@find_resident(job) else return]
+  time_held = @time_held(resident) else return
+  (home, memory) = (resident.process.home, resident.process.memory)
+  link = @wiring.between(@id, home)
+  if placement.weigh_return(job, memory, time_held, @id, home, link) is some(move) { @depart(move) }
+}
+
+// How long a guest has been paused, or else how long this host has known of its recall. One that
+// has asked to exit has nothing to wait for but that call.
+fn Host.time_held(self, resident: Resident) -> Millis? {
+  if resident.process.home == @id or resident.process.state is :calling(:exit) { return none }
+  @time_paused(resident) else (@now - try @recalls.get(resident.process.job))
 }

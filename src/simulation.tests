@@ -373,6 +373,43 @@ test "with `while busy`, a peer's message doesn't change which of two jobs asks 
 
 // Recalled jobs.
 
+test "a small job is home in under a second, wherever its recall finds it" {
+  // It's frozen at 1.042s, and arrives on b at 1.073s.
+  at = each(1043, 1060, 1073, 1074, 1500, 3000)
+  steps = each("compute 20s", "compute 4s\nreceive p\ncompute 1s")
+  writer = "job w home a start 10s\nsend p x\nend\n"
+  simulation = run_text(far_and_fast + "job j home a\n{steps}\nend\n{writer}recall j at {at}ms")
+  expect simulation.route(first) == [1, 0] and simulation.deputy(first).status is :finished(_)
+  expect simulation.travels(first)[1].arrived is some(back) and back < at + 1000
+}
+
+test "jobs that are recalled from one host don't wait for each other" {
+  var text = "host a\nhost b speed 10000%\n"
+  for job in 0..12 {
+    text += "job j{job} home a\ncompute 10m\nend\nrecall j{job} at 10s\n"
+  }
+
+  var simulation = Simulation(scenario.parse(text), :share_jobs, 1)
+  simulation.run_until(9999)
+  expect simulation.hosts[1].running_jobs().size == 12
+  simulation.run_until(11_000)
+  expect simulation.hosts[0].running_jobs().size == 12
+}
+
+test "a recalled job comes home after an outage, whether or not the news got through first" {
+  outage = "outage a b from {each(2000, 3100)}ms to 30s\n"
+  simulation = run_text(far_and_fast + outage + "job j home a\ncompute 5m\nend\nrecall j at 3s")
+  expect simulation.route(first) == [1, 0] and simulation.deputy(first).status is :finished(_)
+  expect 30_000 < simulation.travels(first)[1].left < 31_000
+}
+
+test "a recalled job gets home over a link that loses most messages" (seed: u32) {
+  club = "host a\nhost b speed 400%\nnetwork loss 90%\njob j home a\ncompute 10h\nend\n"
+  var simulation = Simulation(scenario.parse(club + "recall j at 20m"), :share_jobs, seed)
+  simulation.run_until(23 * 60_000)
+  expect simulation.hosts[0].running_jobs() == [first]
+}
+
 test "a recall doesn't change which of two jobs asks first" {
   // Both readers ask 2ms after they start.
   club = scenario.parse("""
