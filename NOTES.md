@@ -71,6 +71,7 @@ The owner has decided these:
   if its job is stopped then, but has one if its job finishes then.
 - A job that's frozen for a move from home is already on its way. If it's recalled, it goes there
   and comes back.
+- A recalled job that's held on a host that's cut off from its home may go home by way of another.
 - Once its host has heard of its recall, a guest gets no more lines for pausing or resuming. Its
   memory counts there until it leaves, unless the host is reserved.
 - A recall doesn't keep a run going even for a stuck job, which may so be left away from home. A

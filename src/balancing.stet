@@ -101,7 +101,7 @@ fn Host.best_move(self) -> Move? {
       if @weigh(resident, here, peer, heard.report) is some(move) { choices.push(move) }
     }
 
-    if @time_paused(resident) is none {
+    if @time_held(resident) is none {
       moves += choices
     } else if @fastest(resident.process, choices) is some(move) {
       moves.push(move)
@@ -175,8 +175,9 @@ fn Host.weigh(self, resident: Resident, here: Site, peer: HostId, report: Report
 
   claim if result is some(move) and @time_paused(resident) is some(time) { move.saving == time }
 
+  // A recalled job is offered only to get round an outage, so never by its home.
   home = resident.process.home
-  if @recalls.has(resident.process.job) { return none }
+  if @recalls.has(resident.process.job) and not @is_cut_off(home) { return none }
 
   // An offer from a job's home would itself put the peer in touch with that.
   if home != @id and report.cut_off_from.value.has(home) { return none }
@@ -188,7 +189,7 @@ fn Host.weigh(self, resident: Resident, here: Site, peer: HostId, report: Report
 
 fn Host.prospect(self, resident: Resident, here: Site, peer: HostId) -> Prospect {
   usual = resident.prospect(resident.habits.forecast(peer), here, @silence(resident.process.home))
-  Prospect { ..usual, time_paused: @time_paused(resident) }
+  Prospect { ..usual, time_paused: @time_held(resident) }
 }
 
 fn Host.report(self) -> Report {

@@ -23,7 +23,8 @@ pub data Prospect {
   memory: Megabytes,
   forecast: Activity,
   silence: Millis = 0,
-  time_paused: Millis? = none,  // how long it has been paused, if it's a guest on a reserved host
+  // how long it has been held, if it's a guest that's paused or recalled
+  time_paused: Millis? = none,
 } where silence == 0 or forecast.calls > 0
 
 // Only this module can make a Move, and a process can't be sent without one.

@@ -1,7 +1,8 @@
 // Brings a recalled job home, and keeps it there.
 //
 // A home never refuses a job that it has recalled, so its news stands in for an acceptance. That
-// also shows that the link is working, and doesn't have to wait its turn among a host's offers.
+// also shows that the link is working, and doesn't have to wait its turn among a host's offers. A
+// host that's cut off from the home gets no news, so it offers the job to one that does.
 part of host
 
 fn Host.recall(edit self, job: JobId) {

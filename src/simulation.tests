@@ -403,6 +403,18 @@ test "a recalled job comes home after an outage, whether or not the news got thr
   expect 30_000 < simulation.travels(first)[1].left < 31_000
 }
 
+test "a recalled job goes home round a broken link, whether or not the news got through first" {
+  (at, steps) = each(
+    (2900, "compute 20s"),
+    (2900, "compute 4s\nreceive p\ncompute 1s"),
+    (3100, "compute 4s\nreceive p\ncompute 1s"),
+  )
+  writer = "job w home a start 10s\nsend p x\nend\n"
+  simulation = run_text(pulled_cable + "job j home a\n{steps}\nend\n{writer}recall j at {at}ms")
+  expect simulation.route(first) == [1, 2, 0] and simulation.deputy(first).status is :finished(_)
+  expect simulation.travels(first)[2].arrived is some(back) and back < 7000
+}
+
 test "a recalled job gets home over a link that loses most messages" (seed: u32) {
   club = "host a\nhost b speed 400%\nnetwork loss 90%\njob j home a\ncompute 10h\nend\n"
   var simulation = Simulation(scenario.parse(club + "recall j at 20m"), :share_jobs, seed)
