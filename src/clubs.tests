@@ -1,5 +1,6 @@
 // Draws the hosts and the network of a club, for the tests of whole runs.
 import random
+import ./scenario { Scenario }
 
 // Hosts go on trading reports while a job hangs, so such a run would last for two simulated years.
 // Even the slowest club needs only a few minutes, unless its test gives another limit.
@@ -49,6 +50,19 @@ pub fn random_reservations(edit rng: random.Rng, host_count: Int) -> Text {
     for _ in 0..rng.below(6) {
       from = rng.below(40) * 250
       text += "reserve h{host} from {from}ms to {from + rng.between(1, 8) * 250}ms\n"
+    }
+  }
+
+  text
+}
+
+// Returns `recall` statements for most of a club's jobs. Some jobs get two.
+pub fn random_recalls(seed: Int, club: Scenario) -> Text {
+  var rng = random.new(seed), text = ""
+  for job in club.jobs {
+    for _ in 0..rng.below(3) {
+      delay = if rng.below(2) == 0 { rng.below(24) * 250 } else { rng.below(6000) }
+      text += "recall {job.name} at {job.start + delay}ms\n"
     }
   }
 

@@ -1,4 +1,4 @@
-// Runs random clubs whose members reserve their machines.
+// Runs random clubs whose members reserve their machines, and recall their jobs.
 //
 // The model is written from README.md and NOTES.md, and goes one millisecond at a time. All that it
 // takes from the real run is where each job is, and whether that has ended.
@@ -18,7 +18,7 @@ data Job {
 }
 
 // Returns the scenario, and its jobs. Round times make reservations, starts and stops coincide.
-fn computing_club(seed: Int) -> (Scenario, List<Job>) {
+fn computing_club(seed: Int, has_recalls: Bool) -> (Scenario, List<Job>) {
   var rng = random.new(seed), jobs = List<Job>()
   var text = "network latency 0ms bandwidth {rng.choice([20, 50, 200]) else 100}MB/s\n"
   host_count = rng.between(2, 4)
@@ -36,7 +36,14 @@ fn computing_club(seed: Int) -> (Scenario, List<Job>) {
     jobs.push(Job { work_left: work * work_per_ms })
   }
 
+  if has_recalls { text += clubs.random_recalls(seed, scenario.parse(text)) }
   (scenario.parse(text), jobs)
+}
+
+// News takes 1ms on this network, and is never lost. A stopped job's recall makes none.
+fn recall_heard_at(club: Scenario, id: JobId) -> Millis? {
+  at = try club.job(id).recall_at
+  if club.stops.any(stop => stop.job == id and stop.at <= at) { none } else { at + 1 }
 }
 
 // Takes one host through the millisecond that begins at `now`.
@@ -49,7 +56,9 @@ fn tick(edit jobs: List<Job>, club: Scenario, run: Simulation, host: Int, now: M
     or (station.reservations.while_busy and own.any(id => run.deputy(id).status is :running))
 
   served = if is_reserved { own } else { present }
-  computing = present.filter(id => jobs[Int(id)].work_left > 0)
+  held =
+    present.filter(id => not own.has(id) and recall_heard_at(club, id) is some(at) and at <= now)
+  computing = present.filter(id => jobs[Int(id)].work_left > 0 and not held.has(id))
   memory = max(served.sum(id => Int(club.job(id).memory)), station.machine.memory)
   rate = work_per_ms / 100 * station.machine.speed * station.machine.memory / memory
   for id in computing {
@@ -72,8 +81,8 @@ fn tick(edit jobs: List<Job>, club: Scenario, run: Simulation, host: Int, now: M
 }
 
 // Returns every job's pauses.
-fn checked_run(seed: Int) -> List<Pause> {
-  (club, planned) = computing_club(seed)
+fn checked_run(seed: Int, has_recalls: Bool = false) -> List<Pause> {
+  (club, planned) = computing_club(seed, has_recalls)
   var run = Simulation(club, :share_jobs, seed), jobs = planned
   loop {
     (before, is_last) = (copy run, run.is_over())
@@ -83,14 +92,22 @@ fn checked_run(seed: Int) -> List<Pause> {
       for host in 0..club.hosts.size { tick(edit jobs, club, before, host, now) }
     }
 
-    if is_last { return expect_agreement(jobs, before) }
+    if is_last { return expect_agreement(jobs, club, before) }
   }
 }
 
-fn expect_agreement(jobs: [Job], run: Simulation) -> List<Pause> {
+// A pause may begin or end in the millisecond that news of a recall comes, if it does so first.
+fn without_changes_at(pauses: [Pause], time: Millis?) -> List<Pause> {
+  pauses.filter(pause => pause.from != time).map(pause => {
+    if pause.resumed == time { Pause { from: pause.from } } else { pause }
+  })
+}
+
+fn expect_agreement(jobs: [Job], club: Scenario, run: Simulation) -> List<Pause> {
   for index, job in jobs {
     legs = run.travels(JobId(index))
-    expect legs.flat_map(leg => leg.pauses) == job.pauses
+    heard_at = recall_heard_at(club, JobId(index))
+    expect without_changes_at(legs.flat_map(leg => leg.pauses), heard_at) == job.pauses
 
     // Its exit takes 1ms to reach home, from anywhere.
     match run.deputy(JobId(index)).status {
@@ -112,6 +129,15 @@ fn expect_agreement(jobs: [Job], run: Simulation) -> List<Pause> {
 test "guests compute just while their host isn't reserved, and lose no work" (seed: u32) {
   set_time_limit(120s)
   _ = checked_run(seed)
+}
+
+test "a recalled guest computes just until its host has heard, and loses no work" (seed: u32) {
+  set_time_limit(120s)
+  _ = checked_run(seed, has_recalls: true)
+}
+
+test "a recall doesn't hold a process that has outlasted its stop" {
+  _ = checked_run(6000, has_recalls: true)
 }
 
 test "the reserved clubs do pause guests, some of which resume and some of which don't" {

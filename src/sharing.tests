@@ -230,9 +230,10 @@ fn Trial.running_jobs(self) -> List<JobId> {
   @run.hosts.flat_map(host => host.running_jobs()).sorted()
 }
 
-fn checked_run(seed: Int) -> List<Sight> {
+fn checked_run(seed: Int, has_recalls: Bool = false) -> List<Sight> {
   (text, models) = random_club(seed)
-  club = scenario.parse(text)
+  recalls = if has_recalls { clubs.random_recalls(seed, scenario.parse(text)) } else { "" }
+  club = scenario.parse(text + recalls)
   var trial = Trial { run: Simulation(club, :share_jobs, seed), models }
   while not trial.run.is_over() { trial.step() }
   stuck = trial.expect_endings()
@@ -252,6 +253,11 @@ fn checked_run(seed: Int) -> List<Sight> {
 test "jobs that share files and pipes do just what they could have done at home" (seed: u32) {
   set_time_limit(120s)
   _ = checked_run(seed)
+}
+
+test "so do jobs that are recalled" (seed: u32) {
+  set_time_limit(120s)
+  _ = checked_run(seed, has_recalls: true)
 }
 
 test "the sharing clubs do wake, stop and strand readers, at home and away" {

@@ -516,13 +516,16 @@ fn Simulation.expect_sound_travels(self, club: Scenario, job: JobId) {
   var place = club.job(job).home
   for leg in @travels(job) {
     expect leg.move.from == place and leg.move.to != place and leg.move.saving > leg.move.cost
+    expect not (place == club.job(job).home
+      and club.job(job).recall_at is some(at)
+      and at <= leg.left)
     place = leg.move.to
   }
 }
 
-fn checked_run(seed: Int, reservations: Str = "") -> Simulation {
+fn checked_run(seed: Int, statements: Str = "") -> Simulation {
   (text, plans) = random_club(seed)
-  club = scenario.parse(text + reservations)
+  club = scenario.parse(text + statements)
   var simulation = Simulation(club, :share_jobs, seed), written_at_stop = Map<JobId, Written>()
   jobs = List.filled_by(plans.size, index => JobId(index))
   while not simulation.is_over() {
@@ -567,6 +570,50 @@ test "the rules hold in any club with reservations, and no job is left paused" (
   var rng = random.new(seed)
   host_count = scenario.parse(random_club(seed).0).hosts.size
   _ = checked_run(seed, clubs.random_reservations(edit rng, host_count))
+}
+
+// A job that was left held would never finish, so these runs also show that each one gets home.
+fn checked_run_with_recalls(seed: Int) -> Simulation {
+  text = random_club(seed).0
+  club = scenario.parse(text)
+  var rng = random.new(seed), statements = clubs.random_recalls(seed, club)
+  if rng.below(2) == 0 {
+    statements += clubs.random_reservations(edit rng, club.hosts.size)
+  }
+
+  // Moves are too brief to hit by chance, so one more recall is aimed at one, or just after.
+  departures = run_text(text + statements, seed).hosts.flat_map(host => host.departures)
+  if rng.choice(departures) is some(departure) {
+    at = departure.at + if rng.below(2) == 0 { 1 } else { 2 * departure.move.cost }
+    statements += "recall {club.job(departure.trip.job).name} at {at}ms\n"
+  }
+
+  checked_run(seed, statements)
+}
+
+test "the rules hold in any club with recalls, and no recalled job leaves home" (seed: u32) {
+  set_time_limit(120s)
+  _ = checked_run_with_recalls(seed)
+}
+
+test "the random clubs do recall jobs that are at home, away and on their way" {
+  set_time_limit(120s)
+  var at_home = 0, away = 0, on_the_way = 0
+  for seed in 0..60 {
+    simulation = checked_run_with_recalls(seed)
+    for host in simulation.hosts {
+      for job, at in host.recalls {
+        if not host.home.deputies.has(job) { continue }
+        match simulation.travels(job).last_where(leg => leg.left < at) {
+          some(leg) if (leg.arrived else at) >= at => on_the_way += 1
+          some(leg) if leg.move.to != host.id => away += 1
+          else => at_home += 1
+        }
+      }
+    }
+  }
+
+  expect at_home >= 10 and away >= 10 and on_the_way >= 10
 }
 
 // True if the job is frozen, and its image has to cross one of the links that have broken for good.
