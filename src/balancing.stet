@@ -174,6 +174,7 @@ fn Host.weigh(self, resident: Resident, here: Site, peer: HostId, report: Report
   }
 
   claim if result is some(move) and @time_paused(resident) is some(time) { move.saving == time }
+  claim if resident.process.home == @id and @recalls.has(resident.process.job) { result is none }
 
   // A recalled job is offered only to get round an outage, so never by its home.
   home = resident.process.home

@@ -135,6 +135,19 @@ pub type Host {
   claim every method { (old @departures).is_prefix_of(@departures) }
   claim every method except [handle] { (old @outbox).is_prefix_of(@outbox) }
 
+  // A recall is never forgotten, and a home never freezes a job that it has recalled.
+  claim every method {
+    every job, _ in old @recalls { @recalls.has(job) }
+  }
+
+  claim every method {
+    every leaving in @leaving {
+      if leaving.image.process.home == @id and (old @recalls).has(leaving.image.process.job) {
+        any earlier in old @leaving { identical(earlier.image, leaving.image) }
+      }
+    }
+  }
+
   // Only a start adds a deputy.
   claim every method except [handle] {
     every job, _ in @home.deputies { (old @home).deputies.has(job) }
@@ -201,6 +214,12 @@ pub fn Host.handle(edit self, now: Millis, take event: Event) -> List<Packet<Mes
     identical(@home, old @home)
   }
 
+  // A recall takes effect as it's given, and on another host as the news comes.
+  claim if old event is :recall(job) and (old @home).is_running(job) { @recalls.has(job) }
+  claim if old event is :message(_, :recalled(jobs)) {
+    every job in jobs { @recalls.has(job) }
+  }
+
   // A host says nothing that's untrue, and sends no image unless its move is worth its cost.
   claim every packet in result { @may_send(packet) }
 
@@ -226,7 +245,8 @@ pub fn Host.handle(edit self, now: Millis, take event: Event) -> List<Packet<Mes
   }
 
   // If it was reserved at any time since the last event, each guest that has computing to do is
-  // just as it was, here or frozen for a move, unless it has been stopped.
+  // just as it was, here or frozen for a move, unless it has been stopped. So is one whose recall
+  // it had heard of.
   claim every time in old @now..now {
     every process: Process {
       if (old self).must_pause(process, time) {
@@ -361,6 +381,7 @@ fn Host.receive(edit self, from: HostId, take message: Message) {
       and changes_pipes(call, (old self).reader_for(call), old @home, @home)
       and (old self).is_passed_on(call, @outbox)
       and (not @home.owes_answer(call) or has_answer(@outbox, from, call))
+      and (not (old @home).must_wait(call) or @is_waiting(call.job))
   } else {
     identical(@home, old @home)
   }
@@ -379,6 +400,10 @@ fn Host.receive(edit self, from: HostId, take message: Message) {
         or @home.is_stopped(process.job)
         or (old message is :stopped(jobs) and jobs.has(process.job))
     }
+  }
+
+  claim if old message is :recalled(jobs) {
+    every job in jobs { @recalls.has(job) }
   }
 
   claim @has_taken_in(old message, old @arrivals)

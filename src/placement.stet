@@ -79,6 +79,15 @@ pub fn weigh_return(
   home: HostId,
   link: Link,
 ) -> Move? {
+  claim (result is not none) == (time_held > transfer_time(link, memory))
+  claim if result is some(move) {
+    move.job == job
+      and move.from == from
+      and move.to == home
+      and move.saving == time_held
+      and link.can_carry(memory, move.cost)
+  }
+
   cost = transfer_time(link, memory)
   if time_held <= cost { return none }
   Move { job, from, to: home, saving: time_held, cost }

@@ -23,6 +23,8 @@ fn Host.send_home(edit self, job: JobId) {
   resident = @residents[@find_resident(job) else return]
   time_held = @time_held(resident) else return
   (home, memory) = (resident.process.home, resident.process.memory)
+  if home == @id { return }
+
   link = @wiring.between(@id, home)
   if placement.weigh_return(job, memory, time_held, @id, home, link) is some(move) { @depart(move) }
 }
@@ -30,6 +32,6 @@ fn Host.send_home(edit self, job: JobId) {
 // How long a guest has been paused, or else how long this host has known of its recall. One that
 // has asked to exit has nothing to wait for but that call.
 fn Host.time_held(self, resident: Resident) -> Millis? {
-  if resident.process.home == @id or resident.process.state is :calling(:exit) { return none }
+  if resident.process.state is :calling(:exit) { return none }
   @time_paused(resident) else (@now - try @recalls.get(resident.process.job))
 }

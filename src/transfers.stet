@@ -48,6 +48,10 @@ fn Host.depart(edit self, move: Move) {
     move.saving == time
   }
 
+  proved require if @find_resident(move.job) is some(index) and @recalls.has(move.job) {
+    @residents[index].process.home != @id
+  }
+
   index = @find_resident(move.job) else panic("a move is for a job that's here")
   resident = @residents.remove(index)
   image = Image { process: resident.process, move, number: resident.moves + 1 }
