@@ -50,6 +50,7 @@ is a comment. Settings in brackets are optional, and are shown with their defaul
 | `file HOST NAME TEXT` | Adds a line to a file before the run |
 | `job NAME home HOST [start 0s] [memory 1MB]`, its steps, and `end` | A job |
 | `stop JOB at TIME` | A stop signal, given at the job's home |
+| `recall JOB at TIME` | Brings the job home to stay. It's given at the job's home, and only the earliest counts |
 
 | Step | Meaning |
 |-|-|
@@ -95,10 +96,19 @@ a half hours take about four seconds.
   Of the hosts that are worth their cost, home included, it picks the one where it would compute
   fastest, then the cheapest, then the first declared. Its travels show `paused on HOST`, and
   `resumed on HOST` if the reservation ends first.
+- **Recalls** (src/recalls.stet). A recall shows as `recalled`, unless its job has already ended. A
+  job that's at home then stays there, even if a peer has accepted it. Otherwise home tells every
+  host, at once and then every 500ms until the job is back or has ended. A host that has heard gives
+  the job no processor time, but lets it make calls. As with a pause, a move is taken to save the
+  time since the host heard, or since the job was paused if it already was. The job leaves for home
+  when the news comes again and that saving exceeds the cost, with no offer. So a small job on a
+  good link is home in about half a second, and a large one in about twice the time of its move. One
+  that has asked to exit isn't sent home. A host that's cut off from the home offers the job to one
+  that isn't.
 
 No host looks ahead at reservations, even its own. So a guest may arrive just as one starts, or
-leave just before one ends. A reservation never keeps a run going, and doesn't change "with no
-moves".
+leave just before one ends. Neither a reservation nor a recall keeps a run going, or changes "with
+no moves".
 
 A short outage or a lossy link can look like a broken one, and so cause a needless move. A job still
 waits out an outage if its host can reach no other that hears its home. And a job that's frozen for
@@ -140,6 +150,10 @@ Proved of one host, for any event that it's given (`Host.handle` in src/host.ste
   at any time since its last event, each guest that had computing to do is exactly as it was, there
   or frozen for a move, unless it has been stopped. So it neither computes nor loses work. A guest
   whose pause is on record leaves only on a move whose saving is that pause's length.
+- **Recalls.** A recall of a running job takes effect as its home is given it, and on another host
+  as the news comes. No host forgets one. From then on, the home starts no move of that job. Any
+  other host leaves it exactly as it was whenever it has computing to do, there or frozen for a
+  move, unless it has been stopped.
 - **Pipes.** Each line is given out once, oldest first, and none is left in a pipe while a reader
   waits. It goes to the reader whose call reached home first, at home if that's running there.
 - **Keeping a process.** A host holds a process at the same call until that call is answered, the
@@ -148,8 +162,8 @@ Proved of one host, for any event that it's given (`Host.handle` in src/host.ste
 
 Also proved:
 - A move is never approved to a host that is estimated to be no faster for the job and no quicker at
-  calling home, unless the job is paused. A call that's waiting out a silence counts as taking at
-  least that long.
+  calling home, unless the job is paused or recalled. A call that's waiting out a silence counts as
+  taking at least that long.
 - An answer takes a process past just that call, and only ends it if it answers the exit.
 - A home counts its jobs as done exactly when each has ended or waits on an empty pipe.
 
@@ -161,7 +175,8 @@ simulated time:
 - That a job is never lost between hosts. Each host's part is proved, but not the parts together.
 - That a job's calls are the ones in its script, with the right `$round` and `$line`, so that it
   gives the same output wherever it ran. The proofs follow a call by its number.
-- That the simulation gives each start, and each stop for a running job, to the job's home on time.
+- That the simulation gives each start, and each stop or recall for a running job, to the job's home
+  on time.
 - That the estimates are near the truth, and use the right loads and the right link's settings.
 - The offers, and that jobs spread out, come back and go round an outage. That includes what a
   report says of silence, which hosts are passed over for that, and when a silence counts.
@@ -169,6 +184,8 @@ simulated time:
 - That a paused guest resumes or gets away, and where it goes. That pauses are recorded and shown at
   the right times, and that guests' memory doesn't count, which src/owners.tests compares with a
   plain model. What a report says of a reservation, and what other hosts do about that.
+- That news of a recall gets out, and that a recalled job comes home unless it ends first, how soon,
+  and by which way. That a recall at home takes no messages.
 - The scenario reader, the timing, the report, and that a seed repeats it.
 
 Arithmetic and indexes that the compiler couldn't prove safe are checked at run time. So is each
