@@ -435,7 +435,10 @@ fn Resident.may_compute(
   is_reserved: Bool,
   recalls: Map<JobId, Millis>,
 ) -> Bool {
-  @process.home == host or not (is_reserved or recalls.has(@process.job))
+  if @process.home == host { return true }
+
+  // This runs several times for each event, and most runs have no recalls to look through.
+  not is_reserved and (recalls.is_empty() or not recalls.has(@process.job))
 }
 
 fn Host.work_rate(self, is_reserved: Bool) -> Work {

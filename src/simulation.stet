@@ -143,7 +143,15 @@ fn Simulation.drop_late_stops(edit self) {
   }
 }
 
-fn earliest(times: [Millis?]) -> Millis? { times.filter_map(time => time).min() }
+// This runs twice in each step, so it builds no list.
+fn earliest(times: [Millis?]) -> Millis? {
+  var first: Millis? = none
+  for time in times {
+    if time is some(at) { first = min(at, first else at) }
+  }
+
+  first
+}
 
 fn Simulation.handle(edit self, id: HostId, take event: Event) {
   proved require host.is_genuine(@hosts, @homes, id, event)
