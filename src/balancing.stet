@@ -156,7 +156,11 @@ fn Host.take_acceptance(edit self, peer: HostId, job: JobId, report: Report) {
   @offer = none
   @note_report(peer, report)
   resident = @residents[@find_resident(job) else return]
-  if @weigh(resident, @own_site(resident, @report()), peer, report) is some(move) { @depart(move) }
+  here = @own_site(resident, @report())
+
+  // This step makes the proof quicker.
+  prove here.host == @id and here.home_link == @wiring.between(@id, resident.process.home)
+  if @weigh(resident, here, peer, report) is some(move) { @depart(move) }
 }
 
 fn Host.book(edit self, job: JobId, memory: Megabytes) {
