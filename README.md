@@ -138,32 +138,32 @@ Proved of one host, for any event that it's given (`Host.handle` in src/host.ste
   past its file's end.
 - **Stops.** A stop for a running job takes effect as its home is given it, and touches no other
   job's deputy. The job stays stopped, and its calls change no file, pipe or output.
-- **Moves.** Each image carries a move that's for that job, from this host and to the host that it's
-  sent to. The move's estimated saving is above its cost, and its cost is at least the time that the
-  link needs to carry the memory that the job has as it leaves. For a job that has asked to exit,
-  the saving is at most the estimated time of that one call: its usual time, or else the length of
-  home's silence, if the host is cut off from that.
+- **Moves.** A job is sent only on a move that was weighed for that job, from this host to that one.
+  The estimated saving is above the cost, and the cost is at least the time that the link needs to
+  carry the job's memory as it leaves. A job that has asked to exit is taken to save no more than
+  that one call: its usual time, or the length of home's silence if that's longer.
 - **Outages.** Each offer names its job's real home. A host sends an acceptance only for the job
   that it has just been offered, and only if it is that home, or has had a message from it in the
   last 2s.
-- **Reservations.** A host sends no acceptance for a guest while it's reserved. If it was reserved
-  at any time since its last event, each guest that had computing to do is exactly as it was, there
-  or frozen for a move, unless it has been stopped. So it neither computes nor loses work. A guest
-  whose pause is on record leaves only on a move whose saving is that pause's length.
-- **Recalls.** A recall of a running job takes effect as its home is given it, and on another host
-  as the news comes. No host forgets one. From then on, the home starts no move of that job. Any
-  other host leaves it exactly as it was whenever it has computing to do, there or frozen for a
-  move, unless it has been stopped.
+- **Reservations.** While a host is reserved, it accepts no guest, and its guests neither compute
+  nor lose work. Once a pause has been recorded, a move's saving is just the length of that pause.
+- **Recalls.** A running job's home notes its recall at once, and any other host does when the news
+  comes. No host forgets it. From then on, the home starts no move of that job, and on any other
+  host that has heard, the job neither computes nor loses work.
 - **Pipes.** Each line is given out once, oldest first, and none is left in a pipe while a reader
-  waits. It goes to the reader whose call reached home first, at home if that's running there.
+  waits. It goes to the reader whose call reached home first. If that reader is at home by then, the
+  line is sent to it there.
 - **Keeping a process.** A host holds a process at the same call until that call is answered, the
   job is stopped, or it hears that the image has arrived. It acknowledges only an image that it has
   taken in, and announces only jobs that it has stopped.
 
+What's proved of a guest's work holds until it's stopped, or frozen for a move. A frozen job is
+proved to stay at the same call, but it's only tested that it neither computes nor loses work.
+
 Also proved:
-- A move is never approved to a host that is estimated to be no faster for the job and no quicker at
-  calling home, unless the job is paused or recalled. A call that's waiting out a silence counts as
-  taking at least that long.
+- A move is approved only if the job is estimated to compute faster there, or to call home sooner. A
+  call that's waiting out a silence counts as taking at least that long. Jobs that are weighed as
+  paused or recalled are excepted, and it's only tested that no others are weighed that way.
 - An answer takes a process past just that call, and only ends it if it answers the exit.
 - A home counts its jobs as done exactly when each has ended or waits on an empty pipe.
 
