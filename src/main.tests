@@ -1195,3 +1195,94 @@ test "a recalled job can be stopped while it's held, on its way or back home" wi
     expect stdout.count("left for") == legs and stdout.contains("{at}.000s  stop acknowledged")
   })
 }
+
+// Homes whose jobs stay.
+
+test "an idle peer doesn't change who gets a pipe's line, so nothing is gained or lost"
+    with scenarios {
+  // A report from b arrives at 753ms, as both readers are about to ask.
+  input = """
+    host a
+    host b speed 10%
+    job x home a
+      compute 751ms
+      print ready
+      receive q
+      compute 60s
+    end
+    job y home a start 751ms
+      compute 2ms
+      receive q
+    end
+    job feed home a start 1s
+      send q one
+      compute 100s
+      send q two
+    end
+    """
+  stdout = """
+    job x
+         0.000s  started at home on a
+       121.003s  finished
+      output
+      | ready
+
+    job y
+         0.751s  started at home on a
+       161.005s  finished
+
+    job feed
+         1.000s  started at home on a
+       161.005s  finished
+
+    job    moves      took  with no moves  result
+    x          0  121.003s       121.003s  even
+    y          0  160.254s       160.254s  even
+    feed       0  160.005s       160.005s  even
+    total                                  even
+
+    network: 643 messages sent, 0 duplicated, 0 lost
+
+    """
+  expect_report(input, stdout)
+}
+
+test "an idle peer doesn't change the order of a file's lines" with scenarios {
+  input = """
+    host a
+    host b speed 10%
+    job x home a
+      compute 751ms
+      print ready
+      append log x
+    end
+    job y home a start 751ms
+      compute 2ms
+      append log y
+    end
+    """
+  stdout = """
+    job x
+         0.000s  started at home on a
+         0.756s  finished
+      output
+      | ready
+
+    job y
+         0.751s  started at home on a
+         0.756s  finished
+
+    file log on a
+      | x
+      | y
+
+    job    moves    took  with no moves  result
+    x          0  0.756s         0.756s  even
+    y          0  0.005s         0.005s  even
+    total                                even
+
+    network: 2 messages sent, 0 duplicated, 0 lost
+
+    """
+  expect_report(input, stdout)
+}
