@@ -37,6 +37,9 @@ The owner has decided these:
 15. Once my recalled job is at home, it never leaves.
 16. A recalled job that's away comes home unless it ends first, even if messages are lost, and it
     loses no work. Once its host has heard of the recall, it does no more computing there.
+17. If no job moves, the report shows no time gained or lost. If my machine never has a guest and
+    none of its jobs moves, their times, output and files are just as they'd be with no other host,
+    whether or not it's reserved.
 
 ## Other rules
 - Computing jobs share a processor equally. If a host's jobs need n times its memory, it's n times

@@ -31,7 +31,8 @@ The first example prints:
 
     network: 103 messages sent, 0 duplicated, 2 lost
 
-"With no moves" comes from a second run, in which every job stays at home.
+"With no moves" comes from a second run, in which every job stays at home. If a home never has a
+guest and none of its jobs moves, they do just what they would with no other host, and are `even`.
 
 ## Scenarios
 
@@ -180,6 +181,8 @@ simulated time:
 - That the estimates are near the truth, and use the right loads and the right link's settings.
 - The offers, and that jobs spread out, come back and go round an outage. That includes what a
   report says of silence, which hosts are passed over for that, and when a silence counts.
+- That a run with no moves shows no time gained or lost, and that a home with no guest and no moves
+  has the times, output and files that it would have alone (src/staying.tests).
 - That with `while busy`, a host's own jobs take exactly their time "with no moves" if none moves.
 - That a paused guest resumes or gets away, and where it goes. That pauses are recorded and shown at
   the right times, and that guests' memory doesn't count, which src/owners.tests compares with a

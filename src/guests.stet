@@ -17,15 +17,6 @@ fn Host.is_busy(self) -> Bool {
   )
 }
 
-// With `while busy`, a host's own jobs have to call in the order that they would with no peers,
-// since that decides who gets a pipe's line. A peer's message could send one job's call ahead of
-// another's that follows an answer in the same millisecond. So while an answer is due, it sends
-// none of them.
-fn Host.guards_call_order(self) -> Bool {
-  @calendar.reservations.while_busy
-    and @residents.any(resident => resident.process.home == @id and resident.sent is not none)
-}
-
 // True if a guest is here, and a reservation may have begun or ended before now with no event.
 fn Host.skips_change(self, now: Millis) -> Bool {
   @calendar.next_change() is some(change)

@@ -333,8 +333,10 @@ pub fn Host.handle(edit self, now: Millis, take event: Event) -> List<Packet<Mes
     @review()
   }
 
-  // The run with no moves has no recalls, so one mustn't change the order of this host's own calls.
-  @send_calls(holds_own: is_recall or (is_from_peer and @guards_call_order()))
+  // A host's own jobs have to call in the order that they would with no peers and no recalls, since
+  // that decides who gets a pipe's line. A peer's message could send one job's call ahead of
+  // another's that follows an answer in the same millisecond.
+  @send_calls(holds_own: is_recall or (is_from_peer and @has_own_call_open()))
   @send_images()
   replace(edit @outbox, [])
 }
@@ -498,6 +500,10 @@ fn Host.send_calls(edit self, holds_own: Bool) {
     wait = @wiring.between(@id, home).retry_delay(@now - first)
     resident.sent = Sent { first, again: if home == @id { none } else { @now + wait } }
   }
+}
+
+fn Host.has_own_call_open(self) -> Bool {
+  @residents.any(resident => resident.process.home == @id and resident.sent is not none)
 }
 
 fn Host.find_resident(self, job: JobId) -> Int? {

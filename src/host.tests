@@ -653,6 +653,10 @@ fn Club.tick(edit self, is_calm: Bool) {
     if is_calm or packet.from == packet.to { @deliver(packet) }
   }
 
+  @give_alarms()
+}
+
+fn Club.give_alarms(edit self) {
   for index in 0..@hosts.size {
     if @hosts[index].next_alarm() is some(due) and due <= @now { @give(HostId(index), :alarm) }
   }
@@ -763,6 +767,7 @@ fn expect_each_line_to_reach_its_reader(seed: Int, troubles: Troubles) {
     if not is_calm {
       if rng.below(8) == 0 { club.move_any(edit rng) }
       for _ in 0..rng.below(4) { club.deliver_any(edit rng) }
+      club.give_alarms()
     }
 
     // At home an answer takes 1ms, whatever the network does.
