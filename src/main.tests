@@ -1286,3 +1286,149 @@ test "an idle peer doesn't change the order of a file's lines" with scenarios {
     """
   expect_report(input, stdout)
 }
+
+// Detours.
+
+test "a recalled job goes round an outage by the cheapest host, and not the fastest"
+    with scenarios {
+  input = """
+    host a
+    host b speed 400%
+    host c speed 200%
+    host d
+    link a c bandwidth 1MB/s
+    outage a b from 22s to 1h
+    job j home a memory 500MB
+      compute 200s
+    end
+    recall j at 20s
+    """
+  stdout = """
+    job j
+         0.000s  started at home on a
+         7.506s  left for b, to save about 5.250s at a cost of 5.003s
+        12.509s  arrived on b
+        20.000s  recalled
+        30.131s  left for d, to save about 10.128s at a cost of 5.003s
+        35.134s  arrived on d
+        35.503s  left for a, to save about 15.500s at a cost of 5.003s
+        40.506s  back home on a
+       203.025s  finished
+
+    job    moves      took  with no moves  result
+    j          3  203.025s       200.001s  lost 3.024s
+    total                                  lost 3.024s
+
+    network: 5032 messages sent, 0 duplicated, 763 lost
+
+    """
+  expect_report(input, stdout)
+}
+
+test "a recalled job waits out an outage that's shorter than its detour" with scenarios {
+  input = """
+    host a
+    host b speed 400%
+    host c speed 200%
+    link a c bandwidth 1MB/s
+    outage a b from 22s to 26s
+    job j home a memory 500MB
+      compute 200s
+    end
+    recall j at 20s
+    """
+  stdout = """
+    job j
+         0.000s  started at home on a
+         7.506s  left for b, to save about 5.250s at a cost of 5.003s
+        12.509s  arrived on b
+        20.000s  recalled
+        26.003s  left for a, to save about 6.000s at a cost of 5.003s
+        31.006s  back home on a
+       193.525s  finished
+
+    job    moves      took  with no moves  result
+    j          2  193.525s       200.001s  gained 6.476s
+    total                                  gained 6.476s
+
+    network: 2392 messages sent, 0 duplicated, 24 lost
+
+    """
+  expect_report(input, stdout)
+}
+
+test "a recalled job goes round a slow link, with no outage" with scenarios {
+  input = """
+    host a
+    host b speed 400%
+    host c speed 200%
+    link a b bandwidth 1MB/s
+    job j home a memory 500MB
+      compute 200s
+    end
+    recall j at 40s
+    """
+  stdout = """
+    job j
+         0.000s  started at home on a
+        11.006s  left for c, to save about 5.250s at a cost of 5.003s
+        16.009s  arrived on c
+        26.339s  left for b, to save about 5.162s at a cost of 5.003s
+        31.342s  arrived on b
+        40.000s  recalled
+        50.172s  left for c, to save about 10.169s at a cost of 5.003s
+        55.175s  arrived on c
+        55.503s  left for a, to save about 15.500s at a cost of 5.003s
+        60.506s  back home on a
+       194.197s  finished
+
+    job    moves      took  with no moves  result
+    j          4  194.197s       200.001s  gained 5.804s
+    total                                  gained 5.804s
+
+    network: 2466 messages sent, 0 duplicated, 0 lost
+
+    """
+  expect_report(input, stdout)
+}
+
+test "a job that was paused before its recall takes the first of the cheapest open detours"
+    with scenarios {
+  input = """
+    host a
+    host b speed 400%
+    host c speed 50%
+    host d speed 200%
+    host e
+    link a e bandwidth 1000MB/s
+    link b e bandwidth 1000MB/s
+    reserve e always
+    reserve b from 19s to 1h
+    outage a b from 21s to 1h
+    job j home a memory 500MB
+      compute 200s
+    end
+    recall j at 20s
+    """
+  stdout = """
+    job j
+         0.000s  started at home on a
+         7.506s  left for b, to save about 5.250s at a cost of 5.003s
+        12.509s  arrived on b
+        19.000s  paused on b
+        20.000s  recalled
+        29.106s  left for c, to save about 10.106s at a cost of 5.003s
+        34.109s  arrived on c
+        34.503s  left for a, to save about 14.500s at a cost of 5.003s
+        39.506s  back home on a
+       206.037s  finished
+
+    job    moves      took  with no moves  result
+    j          3  206.037s       200.001s  lost 6.036s
+    total                                  lost 6.036s
+
+    network: 8428 messages sent, 0 duplicated, 779 lost
+
+    """
+  expect_report(input, stdout)
+}
