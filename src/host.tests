@@ -628,6 +628,92 @@ test "a guest that's recalled between its offer and the acceptance doesn't go th
   expect host.running_jobs() == [ann] and host.offers_at(1000) == []
 }
 
+// Detours. A guest from `there` is recalled, and hosts 2 to 5 are the ways round.
+
+// The figures are few and round, so that detours often tie with each other or with the time held.
+fn random_wiring(edit rng: random.Rng) -> Wiring {
+  var wiring = Wiring {}
+  for a in 0..6 {
+    for b in 0..a {
+      bandwidth: links.Bandwidth = rng.choice([5, 10, 20, 20]) else 20
+      wiring.special[links.Pair(HostId(a), HostId(b))] = Link { latency: 249, bandwidth }
+    }
+  }
+
+  wiring
+}
+
+// Those links take 250ms, and the time to carry a job of 10MB.
+fn move_time(wiring: Wiring, from: HostId, to: HostId) -> Millis {
+  250 + 10_000 / wiring.between(from, to).bandwidth
+}
+
+fn random_report(edit rng: random.Rng) -> Report {
+  cut_off_from = if rng.below(5) == 0 { Set.of([there]) } else { Set<HostId>() }
+  Report {
+    machine: Machine { speed: rng.between(1, 1000) },
+    running: Load { busy: rng.below(5000), memory: rng.below(5000) },
+    expected: [],
+    cut_off_from: Frozen.of(cut_off_from),
+    is_reserved: rng.below(5) == 0,
+  }
+}
+
+// Returns the host that the guest goes by, if any.
+fn checked_detour(seed: Int) -> HostId? {
+  var rng = random.new(seed)
+  wiring = random_wiring(edit rng)
+  (is_paused, is_cut_off) = (rng.below(2) == 0, rng.below(2) == 0)
+  reservations = if is_paused { between(0, 9000) } else { Reservations {} }
+  var home = idle_host(there), host = Host(here, Machine {}, wiring, Map(), reservations)
+  home.start_job(0, ann, [long_work])
+  _ = host.hear(there, home.push_out(ann, here))
+  _ = host.handle(250, :message(there, :recalled([ann])))
+
+  // The reports come in any order. Some peers are silent.
+  now = rng.between(if is_cut_off { 10 } else { 5 }, 20) * 250 + rng.below(2)
+  var peers = List.filled_by(4, index => HostId(index + 2)), open = Map<HostId, Report>()
+  rng.shuffle(edit peers)
+  for peer in peers {
+    report = random_report(edit rng)
+    if rng.below(5) == 0 { continue }
+    _ = host.handle(now - 500, :message(peer, :report(report)))
+    if not report.is_reserved and report.cut_off_from.value.is_empty() { open[peer] = report }
+  }
+
+  if not is_cut_off { _ = host.hear(there, :report(quiet_report())) }
+  host.join([there] + peers)
+  offered = host.handle(now, :alarm).filter(packet => packet.message is :offer(_))
+
+  held = if is_paused { now } else { now - 250 }
+  detours = open.keys().map(via => {
+    (move_time(wiring, here, via) + move_time(wiring, via, there), Int(via))
+  })
+
+  (cost, first) = detours.min() else (held, 0)
+  if cost >= held or (not is_cut_off and cost >= move_time(wiring, here, there)) {
+    expect offered.is_empty()
+    return none
+  }
+
+  via = HostId(first)
+  expect offered.map(packet => packet.to) == [via]
+  _ = host.hear(via, :accept(ann, open[via]))
+  expect host.departures.map(each => (each.move.to, each.move.saving, each.move.cost))
+    == [(via, held, move_time(wiring, here, via))]
+  via
+}
+
+test "a recalled guest takes the cheapest detour that it may, whatever the speeds and loads" (
+  seed: u32,
+) {
+  _ = checked_detour(seed)
+}
+
+test "those guests do go by each host, and by none" {
+  expect Set.of(List.filled_by(300, seed => checked_detour(seed))).size == 5
+}
+
 // Readers and a writer who share a pipe, in a club where jobs move at random, and any message can
 // be lost, or can arrive at any later time and any number of times.
 

@@ -120,7 +120,7 @@ pub fn call_time(link: Link) -> Millis {
 }
 
 // The average time for which a moving job is frozen. A lost image has to be sent again whole.
-fn transfer_time(link: Link, memory: Megabytes) -> Millis {
+pub fn transfer_time(link: Link, memory: Megabytes) -> Millis {
   // No estimate is less than the link needs to carry the job once.
   claim link.can_carry(memory, result)
 

@@ -35,3 +35,20 @@ fn Host.time_held(self, resident: Resident) -> Millis? {
   if resident.process.state is :calling(:exit) { return none }
   @time_paused(resident) else (@now - try @recalls.get(resident.process.job))
 }
+
+// True unless the move sends a recalled job on a detour that it may not take.
+spec fn Host.respects_recall(self, move: Move, resident: Resident) -> Bool {
+  process = resident.process
+  heard_at = @recalls.get(process.job) else return true
+  if move.to == process.home or process.state is :calling(:exit) { return true }
+
+  held = @time_paused(resident) else (@now - heard_at)
+  (onward, direct) = (@wiring.between(move.to, process.home), @wiring.between(@id, process.home))
+  whole = move.cost + placement.transfer_time(onward, process.memory)
+  move.saving == held
+    and whole < held
+    and (not @is_in_touch(process.home) or whole < placement.transfer_time(direct, process.memory))
+    // Whatever the estimates say, the links could have got it home by now.
+    and @wiring.between(@id, move.to).can_carry(process.memory, move.cost)
+    and onward.can_carry(process.memory, held - move.cost)
+}

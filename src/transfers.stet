@@ -49,7 +49,7 @@ fn Host.depart(edit self, move: Move) {
   }
 
   proved require if @find_resident(move.job) is some(index) and @recalls.has(move.job) {
-    @residents[index].process.home != @id
+    @residents[index].process.home != @id and @respects_recall(move, @residents[index])
   }
 
   index = @find_resident(move.job) else panic("a move is for a job that's here")
