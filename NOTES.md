@@ -40,6 +40,7 @@ The owner has decided these:
 17. If no job moves, the report shows no time gained or lost. If my machine never has a guest and
     none of its jobs moves, their times, output and files are just as they'd be with no other host,
     whether or not it's reserved.
+18. My recalled job never sets out on a detour that costs more than it has already been held.
 
 ## Other rules
 - Computing jobs share a processor equally. If a host's jobs need n times its memory, it's n times
@@ -74,7 +75,11 @@ The owner has decided these:
   if its job is stopped then, but has one if its job finishes then.
 - A job that's frozen for a move from home is already on its way. If it's recalled, it goes there
   and comes back.
-- A recalled job that's held on a host that's cut off from its home may go home by way of another.
+- Each host on a recalled job's way weighs it afresh, and counts the time held from when it heard of
+  the recall itself. So a detour may lead to another. A host that hasn't heard treats the job as
+  any other guest.
+- If news of a recall comes between a guest's offer and its acceptance, it goes to that host only
+  if that's the detour that it would now pick.
 - Once its host has heard of its recall, a guest gets no more lines for pausing or resuming. Its
   memory counts there until it leaves, unless the host is reserved.
 - A recall doesn't keep a run going even for a stuck job, which may so be left away from home. A

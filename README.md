@@ -104,8 +104,14 @@ a half hours take about four seconds.
   time since the host heard, or since the job was paused if it already was. The job leaves for home
   when the news comes again and that saving exceeds the cost, with no offer. So a small job on a
   good link is home in about half a second, and a large one in about twice the time of its move. One
-  that has asked to exit isn't sent home. A host that's cut off from the home offers the job to one
-  that isn't.
+  that has asked to exit isn't sent home.
+- **Detours** (src/recalls.stet). A *detour* is a move to another host and then straight home, and
+  its cost is the sum of those two moves' estimates. A recalled job takes one only if its host is
+  cut off from home, or the detour costs less than going directly. It must also have been held for
+  longer than the detour's whole cost. It picks the cheapest, then the first declared, whatever the
+  speeds and loads. It's offered and accepted like any job, so reservations and silence rule a host
+  out. Each move's line shows the time held as its saving, and that one move's cost. A host looks
+  only two moves ahead, so it misses a quicker way home that takes three or more.
 
 No host looks ahead at reservations, even its own. So a guest may arrive just as one starts, or
 leave just before one ends. Neither a reservation nor a recall keeps a run going, or changes "with
@@ -151,6 +157,10 @@ Proved of one host, for any event that it's given (`Host.handle` in src/host.ste
 - **Recalls.** A running job's home notes its recall at once, and any other host does when the news
   comes. No host forgets it. From then on, the home starts no move of that job, and on any other
   host that has heard, the job neither computes nor loses work.
+- **Detours.** A host that has heard of a job's recall sends it on a detour only if it has been held
+  for longer than that detour's estimated cost, and the two links could have carried it in that
+  time. Unless the host is cut off from the job's home, the estimate is also below that of going
+  directly. A job that has asked to exit is excepted.
 - **Pipes.** Each line is given out once, oldest first, and none is left in a pipe while a reader
   waits. It goes to the reader whose call reached home first. If that reader is at home by then, the
   line is sent to it there.
@@ -188,7 +198,7 @@ simulated time:
   the right times, and that guests' memory doesn't count, which src/owners.tests compares with a
   plain model. What a report says of a reservation, and what other hosts do about that.
 - That news of a recall gets out, and that a recalled job comes home unless it ends first, how soon,
-  and by which way. That a recall at home takes no messages.
+  and that it picks the cheapest detour. That a recall at home takes no messages.
 - The scenario reader, the timing, the report, and that a seed repeats it.
 
 Arithmetic and indexes that the compiler couldn't prove safe are checked at run time. So is each

@@ -25,7 +25,7 @@ pub data Booking { job: JobId, memory: Megabytes, is_guest: Bool, until: Millis 
 pub data Offer { prospect: Prospect, home: HostId, origin: Site }
 
 type Heard { report: Report, at: Millis }
-type OpenOffer { job: JobId, to: HostId, until: Millis }
+type OpenOffer { job: JobId, to: HostId, until: Millis, is_after_recall: Bool }
 
 // Hosts review at different moments, so that each can hear what the one before it did.
 pub fn Host.join(edit self, take peers: List<HostId>) {
@@ -92,23 +92,27 @@ fn Host.update_habits(edit self) {
 fn Host.best_move(self) -> Move? {
   if @residents.is_empty() { return none }
   total = @report()
-  var moves = List<Move>()
-  for resident in @residents {
-    here = @own_site(resident, total)
-    var choices = List<Move>()
-    for peer, heard in @heard {
-      if @now - heard.at > memory_span { continue }
-      if @weigh(resident, here, peer, heard.report) is some(move) { choices.push(move) }
-    }
+  moves = @residents.flat_map(resident => @choices(resident, @own_site(resident, total)))
+  moves.max_by(move => move.gain())
+}
 
-    if @time_held(resident) is none {
-      moves += choices
-    } else if @fastest(resident.process, choices) is some(move) {
-      moves.push(move)
-    }
+// The moves that the job may be offered for. One that's held picks just one.
+fn Host.choices(self, resident: Resident, here: Site) -> List<Move> {
+  var moves = List<Move>()
+  for peer, heard in @heard {
+    if @now - heard.at > memory_span { continue }
+    if @weigh(resident, here, peer, heard.report) is some(move) { moves.push(move) }
   }
 
-  moves.max_by(move => move.gain())
+  if @time_held(resident) is none { return moves }
+  process = resident.process
+  best = if @recalls.has(process.job) {
+    moves.min_by(move => (@detour_cost(process, move.to), Int(move.to)))
+  } else {
+    @fastest(process, moves)
+  }
+
+  if best is some(move) { [move] } else { [] }
 }
 
 // A paused guest saves the same wherever it goes, so it goes where it would compute fastest.
@@ -128,7 +132,7 @@ fn Host.make_offer(edit self, move: Move) {
   offer = Offer { prospect, home: resident.process.home, origin }
 
   until = @now + @wiring.between(@id, move.to).timeout(0)
-  @offer = OpenOffer { job: move.job, to: move.to, until }
+  @offer = OpenOffer { job: move.job, to: move.to, until, is_after_recall: @recalls.has(move.job) }
   @outbox.push(Packet { from: @id, to: move.to, message: :offer(offer) })
 }
 
@@ -152,7 +156,8 @@ fn Host.consider(edit self, offer: Offer) {
 
 // The job may have grown since the offer, or its host may have emptied, so this weighs it again.
 fn Host.take_acceptance(edit self, peer: HostId, job: JobId, report: Report) {
-  if not (@offer is some(open) and open.job == job and open.to == peer) { return }
+  open = @offer else return
+  if open.job != job or open.to != peer { return }
   @offer = none
   @note_report(peer, report)
   resident = @residents[@find_resident(job) else return]
@@ -160,7 +165,14 @@ fn Host.take_acceptance(edit self, peer: HostId, job: JobId, report: Report) {
 
   // This step makes the proof quicker.
   prove here.host == @id and here.home_link == @wiring.between(@id, resident.process.home)
-  if @weigh(resident, here, peer, report) is some(move) { @depart(move) }
+  move = @weigh(resident, here, peer, report) else return
+
+  // An offer from before the news of a recall wasn't chosen for the cost of its detour.
+  if @recalls.has(job) and not open.is_after_recall and not @choices(resident, here).has(move) {
+    return
+  }
+
+  @depart(move)
 }
 
 fn Host.book(edit self, job: JobId, memory: Megabytes) {
@@ -180,11 +192,10 @@ fn Host.weigh(self, resident: Resident, here: Site, peer: HostId, report: Report
   claim if result is some(move) and @time_paused(resident) is some(time) { move.saving == time }
   claim if resident.process.home == @id and @recalls.has(resident.process.job) { result is none }
 
-  // A recalled job is offered only to get round an outage, so never by its home.
-  home = resident.process.home
-  if @recalls.has(resident.process.job) and not @is_cut_off(home) { return none }
+  if @recalls.has(resident.process.job) and not @may_offer_recalled(resident, peer) { return none }
 
   // An offer from a job's home would itself put the peer in touch with that.
+  home = resident.process.home
   if home != @id and report.cut_off_from.value.has(home) { return none }
   if report.is_reserved and peer != home { return none }
 

@@ -606,6 +606,14 @@ test "a recalled guest that has asked to exit finishes where it is" {
   expect host.running_jobs() == [ann]
 }
 
+test "a recalled guest that has asked to exit goes round an outage, whatever its way home would cost" {
+  // Its move takes 5003ms, and so would another from there.
+  now = each(5009, 5010)
+  var host = host_with_guest([:grow(490)])
+  _ = host.hear(there, :recalled([ann]))
+  expect host.is_offer_accepted_at(now) == (now == 5010)
+}
+
 test "a recalled guest gives up the processor but not its memory, even if the news came first" {
   is_news_first = each(false, true)
   var home = idle_host(there), host = Host(here, Machine { memory: 10 }, Wiring {}, Map())
@@ -712,6 +720,28 @@ test "a recalled guest takes the cheapest detour that it may, whatever the speed
 
 test "those guests do go by each host, and by none" {
   expect Set.of(List.filled_by(300, seed => checked_detour(seed))).size == 5
+}
+
+test "a paused guest that's recalled after its offer goes there only if that's its cheapest detour" {
+  // The direct link is slow. The guest is offered to beyond, which is the faster of two peers.
+  (bandwidth, goes) = each<(links.Bandwidth, Bool)>((100, true), (101, false))
+  other = HostId(3)
+  special = Map.of_pairs([
+    (links.Pair(here, there), Link { bandwidth: 1 }),
+    (links.Pair(other, there), Link { bandwidth }),
+  ])
+
+  var home = idle_host(there)
+  var host = Host(here, Machine {}, Wiring { special }, Map(), between(0, 9000))
+  host.join([there, beyond, other])
+  _ = home.handle(0, :start(Process(ann, there, 20, [long_work])))
+  _ = host.hear(there, home.push_out(ann, here))
+  _ = host.hear(beyond, :report(quiet_report()))
+  _ = host.hear(other, :report(equal_report()))
+  expect host.offers_at(500) == [ann]
+  _ = host.hear(there, :recalled([ann]))
+  _ = host.hear(beyond, :accept(ann, quiet_report()))
+  expect host.running_jobs().is_empty() == goes
 }
 
 // Readers and a writer who share a pipe, in a club where jobs move at random, and any message can

@@ -1,8 +1,10 @@
 // Brings a recalled job home, and keeps it there.
 //
 // A home never refuses a job that it has recalled, so its news stands in for an acceptance. That
-// also shows that the link is working, and doesn't have to wait its turn among a host's offers. A
-// host that's cut off from the home gets no news, so it offers the job to one that does.
+// also shows that the link is working, and doesn't have to wait its turn among a host's offers.
+//
+// A detour is a move to another host and then straight home. It goes round an outage or a slow
+// link, and its first move is offered like any other.
 part of host
 
 fn Host.recall(edit self, job: JobId) {
@@ -27,6 +29,24 @@ fn Host.send_home(edit self, job: JobId) {
 
   link = @wiring.between(@id, home)
   if placement.weigh_return(job, memory, time_held, @id, home, link) is some(move) { @depart(move) }
+}
+
+fn Host.may_offer_recalled(self, resident: Resident, peer: HostId) -> Bool {
+  home = resident.process.home
+  if home == @id or home == peer { return false }
+
+  // One that has asked to exit isn't going home, and moves only to get that call round an outage.
+  time_held = @time_held(resident) else return @is_cut_off(home)
+  cost = @detour_cost(resident.process, peer)
+  cost < time_held and (@is_cut_off(home) or cost < @move_cost(resident.process, @id, home))
+}
+
+fn Host.detour_cost(self, process: Process, via: HostId) -> Millis {
+  @move_cost(process, @id, via) + @move_cost(process, via, process.home)
+}
+
+fn Host.move_cost(self, process: Process, from: HostId, to: HostId) -> Millis {
+  placement.transfer_time(@wiring.between(from, to), process.memory)
 }
 
 // How long a guest has been paused, or else how long this host has known of its recall. One that
