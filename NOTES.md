@@ -41,6 +41,7 @@ The owner has decided these:
     none of its jobs moves, their times, output and files are just as they'd be with no other host,
     whether or not it's reserved.
 18. My recalled job never sets out on a detour that costs more than it has already been held.
+19. Only a job that's itself paused or recalled is weighed as held.
 
 ## Other rules
 - Computing jobs share a processor equally. If a host's jobs need n times its memory, it's n times

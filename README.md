@@ -173,8 +173,9 @@ proved to stay at the same call, but it's only tested that it neither computes n
 
 Also proved:
 - A move is approved only if the job is estimated to compute faster there, or to call home sooner. A
-  call that's waiting out a silence counts as taking at least that long. Jobs that are weighed as
-  paused or recalled are excepted, and it's only tested that no others are weighed that way.
+  call that's waiting out a silence counts as taking at least that long. The one exception is a job
+  whose own pause or recall its host has recorded, and no other is weighed as held. It's only tested
+  that a host records no pause or recall that isn't real.
 - An answer takes a process past just that call, and only ends it if it answers the exit.
 - A home counts its jobs as done exactly when each has ended or waits on an empty pipe.
 

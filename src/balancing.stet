@@ -54,6 +54,7 @@ fn Host.review(edit self) {
 
 // A later report may replace this one before the next review, so the stretches end here too.
 fn Host.note_report(edit self, peer: HostId, take report: Report) {
+  claim @heard.get(peer) is some(heard) and identical(heard.report, old report)
   claim @residents.size == old @residents.size
   claim every index, resident in @residents {
     identical(resident, Resident { ..(old @residents)[index], habits: resident.habits })
@@ -191,6 +192,8 @@ fn Host.weigh(self, resident: Resident, here: Site, peer: HostId, report: Report
 
   claim if result is some(move) and @time_paused(resident) is some(time) { move.saving == time }
   claim if resident.process.home == @id and @recalls.has(resident.process.job) { result is none }
+  claim if here.host == @id and result is some(move) { @respects_recall(move, resident) }
+  claim result is none or @is_held(resident) or @is_better_off(resident.process, here, peer, report)
 
   if @recalls.has(resident.process.job) and not @may_offer_recalled(resident, peer) { return none }
 
@@ -204,6 +207,8 @@ fn Host.weigh(self, resident: Resident, here: Site, peer: HostId, report: Report
 }
 
 fn Host.prospect(self, resident: Resident, here: Site, peer: HostId) -> Prospect {
+  claim result.time_paused is none or @is_held(resident)
+
   usual = resident.prospect(resident.habits.forecast(peer), here, @silence(resident.process.home))
   Prospect { ..usual, time_paused: @time_held(resident) }
 }
@@ -257,4 +262,18 @@ fn Resident.prospect(self, stretch: Activity, here: Site, silence: Millis) -> Pr
     and (silence > 0 or placement.call_time(here.home_link) > review_period)
   if not is_held_up { return prospect }
   Prospect { ..prospect, forecast: ahead.plus(Activity { calls: 1 }), silence }
+}
+
+// True if the job would compute faster on the peer that made this report, or reach home sooner.
+spec fn Host.is_better_off(
+  self,
+  process: Process,
+  here: Site,
+  peer: HostId,
+  report: Report,
+) -> Bool {
+  there = @site(peer, report, process.job, process.home)
+  call_here = max(placement.call_time(here.home_link), @time_out_of_touch(process.home))
+  there.work_rate(process.memory) > here.work_rate(process.memory)
+    or placement.call_time(there.home_link) < call_here
 }

@@ -636,6 +636,51 @@ test "a guest that's recalled between its offer and the acceptance doesn't go th
   expect host.running_jobs() == [ann] and host.offers_at(1000) == []
 }
 
+// Every other host is far slower, so a job that leaves has been weighed as held.
+test "a host sends away just the guests that are themselves paused or recalled" (seed: u32) {
+  var rng = random.new(seed)
+  (reservations, is_reserved) = each(
+    (Reservations {}, false),
+    (between(0, 50), false),
+    (between(0, 60_000), true),
+    (between(60_000, 61_000), false),
+  )
+
+  var home = idle_host(there), host = reserved_host(reservations)
+  host.join([there, beyond])
+  var staying = List<JobId>(), recalled = List<JobId>()
+  for job in List.filled_by(5, index => JobId(index)) {
+    (is_guest, is_computing) = (rng.below(4) > 0, rng.below(3) > 0)
+    is_recalled = rng.below(4) == 0
+    script: List<Step> = [if is_computing { long_work } else { :call(:receive("p")) }]
+    if is_guest {
+      home.start_job(0, job, script)
+      _ = host.hear(there, home.push_out(job, here))
+      if is_recalled { recalled.push(job) }
+    } else {
+      host.start_job(0, job, script)
+      if is_recalled { _ = host.handle(0, :recall(job)) }
+    }
+
+    if not (is_guest and (is_recalled or (is_reserved and is_computing))) { staying.push(job) }
+  }
+
+  if rng.below(2) == 0 { recalled.push(JobId(5)) }  // This one is on some other host.
+  slow = Report { ..quiet_report(), machine: Machine { speed: 1 } }
+  for now in 50..5000 by 50 {
+    for packet in host.handle(now, :alarm) {
+      if packet.message is :offer(offer) {
+        _ = host.hear(packet.to, :accept(offer.prospect.job, slow))
+      }
+    }
+
+    for peer in [there, beyond] { _ = host.hear(peer, :report(slow)) }
+    _ = host.hear(there, :recalled(recalled))
+  }
+
+  expect host.running_jobs().sorted() == staying
+}
+
 // Detours. A guest from `there` is recalled, and hosts 2 to 5 are the ways round.
 
 // The figures are few and round, so that detours often tie with each other or with the time held.

@@ -52,8 +52,17 @@ fn Host.move_cost(self, process: Process, from: HostId, to: HostId) -> Millis {
 // How long a guest has been paused, or else how long this host has known of its recall. One that
 // has asked to exit has nothing to wait for but that call.
 fn Host.time_held(self, resident: Resident) -> Millis? {
+  claim result is none or @is_held(resident)
+
   if resident.process.state is :calling(:exit) { return none }
   @time_paused(resident) else (@now - try @recalls.get(resident.process.job))
+}
+
+// True if this very job has been recalled, or has computing to do and a pause here that's not over.
+spec fn Host.is_held(self, resident: Resident) -> Bool {
+  if @recalls.has(resident.process.job) { return true }
+  pauses = @pauses.get(Trip { job: resident.process.job, number: resident.moves }) else return false
+  resident.process.state is :computing(_) and pauses.last() is some(last) and last.resumed is none
 }
 
 // True unless the move sends a recalled job on a detour that it may not take.

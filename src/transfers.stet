@@ -52,6 +52,13 @@ fn Host.depart(edit self, move: Move) {
     @residents[index].process.home != @id and @respects_recall(move, @residents[index])
   }
 
+  // Only a job that's itself paused or recalled goes where it would be no better off.
+  proved require if @find_resident(move.job) is some(index) and not @is_held(@residents[index]) {
+    resident = @residents[index]
+    @heard.get(move.to) is some(heard)
+      and @is_better_off(resident.process, @own_site(resident, @report()), move.to, heard.report)
+  }
+
   index = @find_resident(move.job) else panic("a move is for a job that's here")
   resident = @residents.remove(index)
   image = Image { process: resident.process, move, number: resident.moves + 1 }
