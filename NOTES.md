@@ -42,6 +42,7 @@ The owner has decided these:
     whether or not it's reserved.
 18. My recalled job never sets out on a detour that costs more than it has already been held.
 19. Only a job that's itself paused or recalled is weighed as held.
+20. A job that's frozen for a move does no computing.
 
 ## Other rules
 - Computing jobs share a processor equally. If a host's jobs need n times its memory, it's n times

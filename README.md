@@ -167,9 +167,10 @@ Proved of one host, for any event that it's given (`Host.handle` in src/host.ste
 - **Keeping a process.** A host holds a process at the same call until that call is answered, the
   job is stopped, or it hears that the image has arrived. It acknowledges only an image that it has
   taken in, and announces only jobs that it has stopped.
+- **Freezing.** A job that's frozen for a move neither computes nor loses work. Its image never
+  changes, however often it's sent, and the job arrives with just the work that the image had left.
 
-What's proved of a guest's work holds until it's stopped, or frozen for a move. A frozen job is
-proved to stay at the same call, but it's only tested that it neither computes nor loses work.
+What's proved of a guest's work holds until it's stopped.
 
 Also proved:
 - A move is approved only if the job is estimated to compute faster there, or to call home sooner. A

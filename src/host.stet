@@ -148,6 +148,15 @@ pub type Host {
     }
   }
 
+  // A frozen job does no computing. Its image stays just as it was when the job left.
+  claim every method {
+    every leaving in @leaving {
+      if (old self).has_sent(leaving.image.process.job, leaving.image.number) {
+        any earlier in old @leaving { identical(earlier.image, leaving.image) }
+      }
+    }
+  }
+
   // Only a start adds a deputy.
   claim every method except [handle] {
     every job, _ in @home.deputies { (old @home).deputies.has(job) }
@@ -289,6 +298,13 @@ pub fn Host.handle(edit self, now: Millis, take event: Event) -> List<Packet<Mes
     :stop(_) | :recall(_) | :alarm => identical(@arrivals, old @arrivals)
   }
 
+  // A job arrives with just the work that its image had left to do.
+  claim if old event is :message(_, :image(image))
+      and not (old @arrivals).has(image.trip())
+      and image.process.state is :computing(_) {
+    @keeps(image.process) or @home.is_stopped(image.process.job)
+  }
+
   // No process appears, or gets further, unless the event accounts for it.
   claim every progress: Progress {
     if @holds(progress) and not (old self).holds(progress) {
@@ -409,6 +425,10 @@ fn Host.receive(edit self, from: HostId, take message: Message) {
   }
 
   claim @has_taken_in(old message, old @arrivals)
+  claim if old message is :image(image) and not (old @arrivals).has(image.trip()) {
+    @runs(image.process)
+  }
+
   claim every packet in @outbox {
     (old @outbox).has(packet) or @may_accept(old message, packet)
   }
