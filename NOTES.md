@@ -1,9 +1,7 @@
 # Notes
 
 ## Open questions
-- **Should a recall override rule 2?** The ticket doesn't say so, and the rule is kept. A recalled job
-  that's away is weighed like a paused guest, so it waits for as long as its move will take before it
-  leaves. A large job would be home in half the time without that wait.
+None.
 
 The owner has decided these:
 - **A stop is final.** No signal continues a job.
@@ -14,6 +12,11 @@ The owner has decided these:
 - **A guest may slow a host's own jobs,** unless the host is reserved, since a host judges by the
   moving job's time alone.
 - **A job that's frozen for a move waits until its image gets through.** The move isn't called off.
+- **A recall never overrides rule 2.** Nor does it call off a move, or keep a run going.
+- **No third host passes on a recall or a stop.**
+- **Short pauses don't add up.**
+- **An accepted guest counts in its host's load while it's on its way.**
+- **A job may repeat a move that lost time.**
 
 ## Rules that must always hold
 1. Each of my job's file operations takes effect once, and in order, even across a move.
@@ -75,8 +78,6 @@ The owner has decided these:
 - Where guests don't count in a home's load, nor do those that it has accepted and still expects.
 - In one millisecond, a recall comes after starts and stops, and before messages. So it has no line
   if its job is stopped then, but has one if its job finishes then.
-- A job that's frozen for a move from home is already on its way. If it's recalled, it goes there
-  and comes back.
 - Each host on a recalled job's way weighs it afresh, and counts the time held from when it heard of
   the recall itself. So a detour may lead to another. A host that hasn't heard treats the job as
   any other guest.
@@ -84,8 +85,7 @@ The owner has decided these:
   if that's the detour that it would now pick.
 - Once its host has heard of its recall, a guest gets no more lines for pausing or resuming. Its
   memory counts there until it leaves, unless the host is reserved.
-- A recall doesn't keep a run going even for a stuck job, which may so be left away from home. A
-  recall that's due after the run's end has no line.
+- A recall that's due after the run's end has no line.
 - `read` gives an empty line if the file is missing or has no more lines. Each job keeps its own
   position in each file.
 - Pipes have no size limit. The reader whose call reached home first gets the next line.

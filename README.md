@@ -122,6 +122,18 @@ waits out an outage if its host can reach no other that hears its home. And a jo
 a move waits until its image gets through, so an outage of that link can hold it for as long as it
 lasts. The sender can't resume the job, since the image may have arrived.
 
+These limits are by design too:
+- A recall never overrides the rule that a move's saving exceeds its cost, so a large job sits idle
+  for as long as its move will take before it leaves.
+- A recall doesn't call off a move. A job that's frozen goes where it was sent, and then comes back.
+  And a run may end with a recalled job away from home, if that's stuck on a pipe.
+- No third host passes on a recall or a stop. A job whose host can't hear its home computes on.
+- Short pauses don't add up. A large guest may stay on a host that's reserved most of the time, if
+  no one pause is longer than its move.
+- An accepted guest counts in its host's load while it's on its way, however long that takes. So one
+  of the host's own jobs may leave to avoid a guest that's still far off.
+- A job may repeat a move that lost time.
+
 src/simulation.stet drives the hosts over src/network.stet.
 
 ## What's proved, and what's only tested
