@@ -1,5 +1,5 @@
 #!/bin/sh
-# Runs large clubs with recalls: 60 hosts on a bad network, and then 200,000 recalls of one job.
+# Runs large clubs with recalls: 60 hosts on a bad network, 200,000 recalls of one job, and detours.
 set -eu
 
 awk 'BEGIN {
@@ -41,3 +41,28 @@ awk 'BEGIN { for (t = 200000; t > 0; t--) print "recall j at " (28800000 + t) "m
 "$PROGRAM" once > expected
 grep -q 'back home on a' expected
 "$PROGRAM" often | cmp - expected
+
+# The fastest hosts are cut off just after the recalls, and most of the others are far from home.
+awk 'BEGIN {
+  for (h = 0; h < 60; h++) print "host h" h " speed " (h == 0 ? 10 : 10 * h) "% memory 100GB"
+  for (h = 1; h < 30; h++) if (h != 7) print "link h0 h" h " bandwidth 1MB/s"
+  for (h = 30; h < 60; h++) print "outage h0 h" h " from 100100ms to 24h"
+  for (j = 0; j < 300; j++) {
+    print "job j" j " home h0 memory 100MB\ncompute 1h\nend"
+    print "recall j" j " at 100s\nstop j" j " at 150s"
+  }
+}' > detours
+
+# The only host that any job goes by is h7. Each is back before its stop, unless an outage has caught
+# the move that it was making when it was recalled.
+"$PROGRAM" detours | awk '
+  / started at home / { is_home = 1; is_recalled = 0 }
+  /s  recalled$/      { is_recalled = 1 }
+  / left for /        { is_home = 0; if (is_recalled && $4 != "h0," && $4 != "h7,") wrong++ }
+  / left for /        { is_caught = !is_recalled }
+  / arrived on /      { is_caught = 0 }
+  / arrived on h7$/   { if (is_recalled) detours++ }
+  / back home /       { is_home = 1 }
+  / stop ack/         { if (!is_home && !is_caught) wrong++ }
+  END { print wrong + 0, "wrong,", detours + 0, "detours"; exit wrong > 0 || detours < 50 }
+'
