@@ -98,7 +98,8 @@ The owner has decided these:
   ended does nothing, and one before its start is a mistake in the scenario.
 - A run ends once each job has finished, been stopped, or is "stuck" on a pipe that no job is left
   to write. It waits for a stuck job's stop, if that has one to come. It also ends after two
-  simulated years, and jobs that remain are "unfinished".
+  simulated years, and jobs that remain are "unfinished". Such a job's last line, or a stuck one's,
+  has the time at which the whole run ends.
 - Time gained or lost is only given, and totaled, for a job that finished in both runs.
 - Speeds go from 1% to 10000%, loss and duplicates up to 99%, bandwidth up to 1000000MB/s, and a
   `repeat` up to a billion rounds. A script that would grow past 1000GB is refused.

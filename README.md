@@ -127,7 +127,7 @@ These limits are by design too:
   for as long as its move will take before it leaves.
 - A recall doesn't call off a move. A job that's frozen goes where it was sent, and then comes back.
   And a run may end with a recalled job away from home, if that's stuck on a pipe.
-- No third host passes on a recall or a stop. A job whose host can't hear its home computes on.
+- No third host passes on a recall or a stop. A job computes on until its host hears from its home.
 - Short pauses don't add up. A large guest may stay on a host that's reserved most of the time, if
   no one pause is longer than its move.
 - An accepted guest counts in its host's load while it's on its way, however long that takes. So one
