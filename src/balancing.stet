@@ -207,10 +207,10 @@ fn Host.weigh(self, resident: Resident, here: Site, peer: HostId, report: Report
 }
 
 fn Host.prospect(self, resident: Resident, here: Site, peer: HostId) -> Prospect {
-  claim result.time_paused is none or @is_held(resident)
+  claim result.time_held is none or @is_held(resident)
 
   usual = resident.prospect(resident.habits.forecast(peer), here, @silence(resident.process.home))
-  Prospect { ..usual, time_paused: @time_held(resident) }
+  Prospect { ..usual, time_held: @time_held(resident) }
 }
 
 fn Host.report(self) -> Report {

@@ -83,7 +83,7 @@ spec fn Host.must_decline(self, message: Message, time: Int) -> Bool {
 
 // True if the process is a guest here with computing to do, and the host is reserved at that time
 // or has heard of its recall.
-spec fn Host.must_pause(self, process: Process, time: Int) -> Bool {
+spec fn Host.must_not_compute(self, process: Process, time: Int) -> Bool {
   @runs(process)
     and process.home != @id
     and process.state is :computing(_)

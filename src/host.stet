@@ -258,7 +258,7 @@ pub fn Host.handle(edit self, now: Millis, take event: Event) -> List<Packet<Mes
   // it had heard of.
   claim every time in old @now..now {
     every process: Process {
-      if (old self).must_pause(process, time) {
+      if (old self).must_not_compute(process, time) {
         @keeps(process)
           or @home.is_stopped(process.job)
           or (old event is :message(_, :stopped(jobs)) and jobs.has(process.job))
@@ -480,7 +480,7 @@ fn Host.compute_until(edit self, now: Millis) {
   claim @running_jobs() == (old self).running_jobs()
   claim @is_reserved_at(now) == (old self).is_reserved_at(now)
   claim every process: Process {
-    if (old self).must_pause(process, old @now) { @runs(process) }
+    if (old self).must_not_compute(process, old @now) { @runs(process) }
   }
 
   elapsed = now - @now

@@ -18,13 +18,13 @@ pub data Site { host: HostId, machine: Machine, others: Load, home_link: Link }
 
 // A job that might move, and what it's expected to do. If one of those calls is already waiting, on
 // a host that's cut off from the job's home, `silence` is how long that home has been silent.
+// `time_held` is how long the job has been held by a pause or a recall, if it is.
 pub data Prospect {
   job: JobId,
   memory: Megabytes,
   forecast: Activity,
   silence: Millis = 0,
-  // how long it has been held, if it's a guest that's paused or recalled
-  time_paused: Millis? = none,
+  time_held: Millis? = none,
 } where silence == 0 or forecast.calls > 0
 
 // Only this module can make a Move, and a process can't be sent without one.
@@ -53,49 +53,46 @@ pub fn weigh(prospect: Prospect, here: Site, there: Site, link: Link) -> Move? {
 
   claim if result is some(move) { link.can_carry(prospect.memory, move.cost) }
 
-  // A paused guest doesn't go until it has waited for longer than the move would take.
-  claim if prospect.time_paused is some(time) and result is some(move) {
+  // A held job doesn't go until it has waited for longer than the move would take.
+  claim if prospect.time_held is some(time) and result is some(move) {
     move.saving == time and move.cost < time
   }
 
   // No other job goes to a host where it would neither compute faster nor reach home sooner.
-  claim if prospect.time_paused is none and result is not none {
+  claim if prospect.time_held is none and result is not none {
     there.work_rate(prospect.memory) > here.work_rate(prospect.memory)
       or call_time(there.home_link) < max(call_time(here.home_link), prospect.silence)
   }
 
-  saved = saving(prospect, here, there)
-  cost = transfer_time(link, prospect.memory)
-  if saved <= cost { return none }
-  Move { job: prospect.job, from: here.host, to: there.host, saving: saved, cost }
+  approve(prospect.job, prospect.memory, saving(prospect, here, there), here.host, there.host, link)
 }
 
-// A recalled job that's away is expected, like a paused guest, to be held for as long again.
-pub fn weigh_return(
+// Makes the move if it saves more than it costs. Every move comes from here.
+pub fn approve(
   job: JobId,
   memory: Megabytes,
-  time_held: Millis,
+  saved: Millis,
   from: HostId,
-  home: HostId,
+  to: HostId,
   link: Link,
 ) -> Move? {
-  claim (result is not none) == (time_held > transfer_time(link, memory))
+  claim (result is not none) == (saved > transfer_time(link, memory))
   claim if result is some(move) {
     move.job == job
       and move.from == from
-      and move.to == home
-      and move.saving == time_held
+      and move.to == to
+      and move.saving == saved
       and link.can_carry(memory, move.cost)
   }
 
   cost = transfer_time(link, memory)
-  if time_held <= cost { return none }
-  Move { job, from, to: home, saving: time_held, cost }
+  if saved <= cost { return none }
+  Move { job, from, to, saving: saved, cost }
 }
 
 pub fn saving(prospect: Prospect, here: Site, there: Site) -> Millis {
-  // A paused guest is expected to stay paused for as long again.
-  if prospect.time_paused is some(time) { return time }
+  // A held job is expected to stay held for as long again, and any move ends that.
+  if prospect.time_held is some(time) { return time }
 
   // If the job stays, its waiting call takes as long again as the silence, unless that's less than
   // any call takes from here.

@@ -28,7 +28,7 @@ fn Host.send_home(edit self, job: JobId) {
   if home == @id { return }
 
   link = @wiring.between(@id, home)
-  if placement.weigh_return(job, memory, time_held, @id, home, link) is some(move) { @depart(move) }
+  if placement.approve(job, memory, time_held, @id, home, link) is some(move) { @depart(move) }
 }
 
 fn Host.may_offer_recalled(self, resident: Resident, peer: HostId) -> Bool {
