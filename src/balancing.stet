@@ -97,7 +97,7 @@ fn Host.best_move(self) -> Move? {
   moves.max_by(move => move.gain())
 }
 
-// The moves that the job may be offered for. One that's held picks just one.
+// The moves that the job may be offered for.
 fn Host.choices(self, resident: Resident, here: Site) -> List<Move> {
   var moves = List<Move>()
   for peer, heard in @heard {
@@ -105,23 +105,7 @@ fn Host.choices(self, resident: Resident, here: Site) -> List<Move> {
     if @weigh(resident, here, peer, heard.report) is some(move) { moves.push(move) }
   }
 
-  if @time_held(resident) is none { return moves }
-  process = resident.process
-  best = if @recalls.has(process.job) {
-    moves.min_by(move => (@detour_cost(process, move.to), Int(move.to)))
-  } else {
-    @fastest(process, moves)
-  }
-
-  if best is some(move) { [move] } else { [] }
-}
-
-// A paused guest saves the same wherever it goes, so it goes where it would compute fastest.
-fn Host.fastest(self, process: Process, choices: [Move]) -> Move? {
-  choices.min_by(move => {
-    there = @site(move.to, @heard[move.to].report, process.job, process.home)
-    (-there.work_rate(process.memory), move.cost, Int(move.to))
-  })
+  @pick_if_held(resident, moves)
 }
 
 fn Host.make_offer(edit self, move: Move) {
@@ -167,13 +151,7 @@ fn Host.take_acceptance(edit self, peer: HostId, job: JobId, report: Report) {
   // This step makes the proof quicker.
   prove here.host == @id and here.home_link == @wiring.between(@id, resident.process.home)
   move = @weigh(resident, here, peer, report) else return
-
-  // An offer from before the news of a recall wasn't chosen for the cost of its detour.
-  if @recalls.has(job) and not open.is_after_recall and not @choices(resident, here).has(move) {
-    return
-  }
-
-  @depart(move)
+  if @may_use_offer(open, resident, here, move) { @depart(move) }
 }
 
 fn Host.book(edit self, job: JobId, memory: Megabytes) {
@@ -195,7 +173,7 @@ fn Host.weigh(self, resident: Resident, here: Site, peer: HostId, report: Report
   claim if here.host == @id and result is some(move) { @respects_recall(move, resident) }
   claim result is none or @is_held(resident) or @is_better_off(resident.process, here, peer, report)
 
-  if @recalls.has(resident.process.job) and not @may_offer_recalled(resident, peer) { return none }
+  if not @may_offer(resident, peer) { return none }
 
   // An offer from a job's home would itself put the peer in touch with that.
   home = resident.process.home

@@ -80,12 +80,3 @@ spec fn Host.is_reserved_at(self, time: Int) -> Bool {
 spec fn Host.must_decline(self, message: Message, time: Int) -> Bool {
   message is :offer(offer) and offer.home != @id and @is_reserved_at(time)
 }
-
-// True if the process is a guest here with computing to do, and the host is reserved at that time
-// or has heard of its recall.
-spec fn Host.must_not_compute(self, process: Process, time: Int) -> Bool {
-  @runs(process)
-    and process.home != @id
-    and process.state is :computing(_)
-    and (@is_reserved_at(time) or @recalls.has(process.job))
-}

@@ -1,6 +1,6 @@
 // The rules that each workstation follows. A host knows only its own state and the events that it's
 // given, and all that it can do is send packets.
-part balancing, custody, guests, recalls, relaying, silence, transfers, whole_club
+part balancing, custody, guests, held, recalls, relaying, silence, transfers, whole_club
 
 import ./habits { Habits }
 import ./home { Answer, Call, Files, Home, pipe_after }
@@ -439,7 +439,7 @@ fn Host.receive(edit self, from: HostId, take message: Message) {
     :call(call) => @serve(call, from)
     :answer(job, number, answer) => @take_answer(job, number, answer)
     :stopped(jobs) => @discard(jobs)
-    :recalled(jobs) => for job in jobs { @send_home(job) }
+    :recalled(jobs) => @take_recalls(jobs)
     :report(report) => @note_report(from, report)
     :offer(offer) => @consider(offer)
     :accept(job, report) => @take_acceptance(from, job, report)
