@@ -8,7 +8,7 @@ part of host
 const review_period = 500
 
 // A report or a booking lapses if it isn't renewed for this long.
-const memory_span = 4 * review_period
+const lapse_time = 4 * review_period
 
 pub data Report {
   machine: Machine,
@@ -101,7 +101,7 @@ fn Host.best_move(self) -> Move? {
 fn Host.choices(self, resident: Resident, here: Site) -> List<Move> {
   var moves = List<Move>()
   for peer, heard in @heard {
-    if @now - heard.at > memory_span { continue }
+    if @now - heard.at > lapse_time { continue }
     if @weigh(resident, here, peer, heard.report) is some(move) { moves.push(move) }
   }
 
@@ -157,7 +157,7 @@ fn Host.take_acceptance(edit self, peer: HostId, job: JobId, report: Report) {
 fn Host.book(edit self, job: JobId, memory: Megabytes) {
   @expected.retain(booking => booking.job != job)
   is_guest = not @home.deputies.has(job)
-  @expected.push(Booking { job, memory, is_guest, until: @now + memory_span })
+  @expected.push(Booking { job, memory, is_guest, until: @now + lapse_time })
 }
 
 fn Host.weigh(self, resident: Resident, here: Site, peer: HostId, report: Report) -> Move? {

@@ -1,6 +1,7 @@
 // The rules that each workstation follows. A host knows only its own state and the events that it's
 // given, and all that it can do is send packets.
-part balancing, custody, guests, held, recalls, relaying, silence, transfers, whole_club
+part balancing, calls, custody, guests, held, processor
+part recalls, relaying, silence, transfers, whole_club
 
 import ./habits { Habits }
 import ./home { Answer, Call, Files, Home, pipe_after }
@@ -34,9 +35,6 @@ pub type Event =
 
 // A process that's running here, and what this host keeps about it.
 type Resident { process: Process, moves: Size = 0, sent: Sent? = none, habits: Habits = Habits() }
-
-// When the open call was first sent from this host, and when to repeat it.
-type Sent { first: Millis, again: Millis? }
 
 pub type Host {
   pub readonly id: HostId,
@@ -449,104 +447,8 @@ fn Host.receive(edit self, from: HostId, take message: Message) {
   }
 }
 
-// Running processes
-
-fn Resident.may_compute(
-  self,
-  host: HostId,
-  is_reserved: Bool,
-  recalls: Map<JobId, Millis>,
-) -> Bool {
-  if @process.home == host { return true }
-
-  // This runs several times for each event, and most runs have no recalls to look through.
-  not is_reserved and (recalls.is_empty() or not recalls.has(@process.job))
-}
-
-fn Host.work_rate(self, is_reserved: Bool) -> Work {
-  var computing = 0, memory = 0
-  for resident in @residents {
-    if is_reserved and resident.process.home != @id { continue }
-    memory += resident.process.memory
-    if resident.process.state is not :computing(_) { continue }
-    if resident.may_compute(@id, is_reserved, @recalls) { computing += 1 }
-  }
-
-  @machine.work_rate(Load { busy: computing * fully_busy, memory })
-}
-
-fn Host.compute_until(edit self, now: Millis) {
-  claim @now == now
-  claim @running_jobs() == (old self).running_jobs()
-  claim @is_reserved_at(now) == (old self).is_reserved_at(now)
-  claim every process: Process {
-    if (old self).must_not_compute(process, old @now) { @runs(process) }
-  }
-
-  elapsed = now - @now
-  if elapsed == 0 { return }
-  is_reserved = @is_reserved()
-  share = @work_rate(is_reserved) * elapsed
-  for edit resident in @residents {
-    may_compute = resident.may_compute(@id, is_reserved, @recalls)
-    work = if may_compute { resident.process.compute(share) } else { 0 }
-    resident.habits.note_time(elapsed, work)
-  }
-
-  @now = now
-  @calendar.advance(now)
-}
-
-// Sends each new call, and repeats those that are overdue, less often the longer they've waited.
-// A call at home is sent only once, since neither it nor its answer can be lost. If it's held, the
-// host's next alarm is in this same millisecond.
-fn Host.send_calls(edit self, holds_own: Bool) {
-  claim every packet in @outbox {
-    (old @outbox).has(packet) or (packet.message is :call(_) and @is_current(packet))
-  }
-
-  claim every offer: Offer {
-    if (old self).has_job_of(offer) { @has_job_of(offer) }
-  }
-
-  for edit resident in @residents {
-    if resident.sent is some(sent) and not (sent.again is some(due) and due <= @now) { continue }
-    call = resident.process.open_call() else continue
-    home = resident.process.home
-    if holds_own and home == @id { continue }
-    @outbox.push(Packet { from: @id, to: home, message: :call(call) })
-
-    first = resident.sent?.first else @now
-    wait = @wiring.between(@id, home).retry_delay(@now - first)
-    resident.sent = Sent { first, again: if home == @id { none } else { @now + wait } }
-  }
-}
-
-fn Host.has_own_call_open(self) -> Bool {
-  @residents.any(resident => resident.process.home == @id and resident.sent is not none)
-}
-
 fn Host.find_resident(self, job: JobId) -> Int? {
   @residents.find_where(resident => resident.process.job == job)
-}
-
-fn Host.take_answer(edit self, job: JobId, number: Size, answer: Answer) {
-  // Only the answer to its `exit` ends a process.
-  claim every resident in old @residents {
-    progress = progress_of(resident.process, resident.moves)
-    @holds(progress)
-      or (progress.job == job
-        and progress.calls_answered == number
-        and (resident.process.state is :calling(:exit)
-          or @holds(Progress { ..progress, calls_answered: number + 1 })))
-  }
-
-  index = @find_resident(job) else return
-  edit resident = @residents[index]
-  if not resident.process.take_answer(number, answer) { return }
-  resident.sent = none
-  resident.habits.note_call()
-  if resident.process.state is :exited { _ = @residents.remove(index) }
 }
 
 fn Host.discard(edit self, jobs: [JobId]) {
