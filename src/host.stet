@@ -318,9 +318,10 @@ pub fn Host.handle(edit self, now: Millis, take event: Event) -> List<Packet<Mes
     (old @home).deputies.has(job) or (old event is :start(process) and process.job == job)
   }
 
-  is_from_peer = event is :message(from, _) and from != @id
-  is_recall = event is :recall(_)
+  source = @source_of(event)
   @compute_until(now)
+
+  // The time that has passed may have begun or ended a pause, and the event may weigh that guest.
   @note_pauses()
   match take event {
     :start(process) => {
@@ -336,6 +337,7 @@ pub fn Host.handle(edit self, now: Millis, take event: Event) -> List<Packet<Mes
     :alarm => {}
   }
 
+  // The event may itself begin or end one, as when a guest arrives or an owner's job starts.
   @note_pauses()
 
   // This step makes the proof quicker, since what follows only adds to the outbox.
@@ -347,10 +349,7 @@ pub fn Host.handle(edit self, now: Millis, take event: Event) -> List<Packet<Mes
     @review()
   }
 
-  // A host's own jobs have to call in the order that they would with no peers and no recalls, since
-  // that decides who gets a pipe's line. A peer's message could send one job's call ahead of
-  // another's that follows an answer in the same millisecond.
-  @send_calls(holds_own: is_recall or (is_from_peer and @has_own_call_open()))
+  @send_calls(source)
   @send_images()
   replace(edit @outbox, [])
 }
@@ -364,8 +363,7 @@ pub fn Host.next_alarm(self) -> Millis? {
       return @now + left.ceil_div(rate)
     }
 
-    if resident.sent is none and resident.process.state is :calling(_) { return @now }
-    (try resident.sent).again
+    resident.next_send(@now)
   })
 
   for leaving in @leaving { alarms.push(leaving.send_at) }

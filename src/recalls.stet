@@ -4,6 +4,7 @@
 // also shows that the link is working, and doesn't have to wait its turn among a host's offers.
 part of host
 
+// Only the first recall of a running job counts, whatever events this host is given.
 fn Host.recall(edit self, job: JobId) {
   if not @home.is_running(job) or @recalls.has(job) { return }
   @note_recall(job)
@@ -23,6 +24,11 @@ fn Host.note_recall(edit self, job: JobId) {
 
 // Each copy of the news is another chance for the job to leave.
 fn Host.take_recalls(edit self, jobs: [JobId]) {
+  // A job that leaves is only frozen. This claim spares `Host.receive`'s proof a long search.
+  claim every progress: Progress {
+    if (old self).holds(progress) { @holds(progress) }
+  }
+
   for job in jobs {
     @note_recall(job)
     resident = @residents[@find_resident(job) else continue]

@@ -118,6 +118,8 @@ pub fn Simulation.step(edit self) {
   }
 
   while @recalls.first() is some(recall) and recall.at == @now {
+    // The home would ignore the recall of a job that has ended. But any event makes a host do
+    // what's due, such as a review, which would then come ahead of this millisecond's messages.
     is_running = @hosts[Int(recall.home)].home.is_running(recall.job)
     if is_running { @handle(recall.home, :recall(recall.job)) }
     @recalls.pop_front()
