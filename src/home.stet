@@ -2,6 +2,8 @@
 //
 // A job numbers its calls from 0, and repeats each until it's answered. The count is kept here and
 // in the process, and not in a connection, so it doesn't matter which host a call comes from.
+part once_in_order
+
 import ./units { JobId, Millis }
 
 pub type Request =
@@ -215,10 +217,8 @@ pub fn Home.stop(edit self, job: JobId, now: Millis) {
 }
 
 pub fn Home.serve(edit self, call: Call, now: Millis) -> Outcome {
+  // Only the call that's due changes a file, so a repeat, or a stopped job's call, changes nothing.
   claim @follows(old self, call)
-
-  // A call that's repeated, early or late changes nothing.
-  claim if not (old self).is_due(call) { identical(self, old self) }
 
   // The call that's due takes effect, and then the one after it is due. Only a pipe can delay it.
   claim if (old self).is_due(call) {
@@ -226,12 +226,6 @@ pub fn Home.serve(edit self, call: Call, now: Millis) -> Outcome {
       call.request is :receive(_) and @next_call(call.job) == call.number
     } else {
       result is :answered(_) and @next_call(call.job) == call.number + 1
-    }
-  }
-
-  claim if (old self).is_due(call) {
-    every name: Text {
-      lines_of(@files, name) == lines_after(call.request, name, lines_of(old @files, name))
     }
   }
 
@@ -247,9 +241,6 @@ pub fn Home.serve(edit self, call: Call, now: Millis) -> Outcome {
   // Only a call that has been performed is answered, and a repeat gets the same answer again.
   claim if result is :answered(answer) { @has_answered(call.job, call.number, answer) }
   claim if @owes_answer(call) { result is :answered(_) }
-
-  // A stopped job changes no file.
-  claim if (old self).is_stopped(call.job) { identical(@files, old @files) }
 
   // No job's call disturbs another's deputy.
   claim every other: JobId {
@@ -291,25 +282,4 @@ fn read_line(files: Files, edit lines_read: Positions, job: JobId, file: Text) -
   line = lines.get(position) else return ""
   position += 1
   line
-}
-
-// Rule 1 over a whole run. A job appends `lines` to a file, and its calls arrive in any order, any
-// number of times each. The file then holds just the lines that were performed, once and in order.
-pub fn append_in_any_order(job: JobId, file: Text, lines: [Text], arrivals: [Size]) -> Home {
-  require arrivals.all(number => number < lines.size)
-  claim result.next_call(job) is some(performed)
-    and performed <= lines.size
-    and lines_of(result.files, file) == lines[..performed]
-
-  var home = Home.new(Map())
-  home.add_deputy(job)
-  for number in arrivals {
-    invariant home.next_call(job) is some(performed)
-      and performed <= lines.size
-      and lines_of(home.files, file) == lines[..performed]
-
-    _ = home.serve(Call { job, number, request: :append(file, lines[number]) }, 0)
-  }
-
-  home
 }

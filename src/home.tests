@@ -82,4 +82,8 @@ test "a job that has exited stays finished, and its exit is still answered" {
   expect home.deputies[ann].status == :finished(5)
 }
 
-expect append_in_any_order(ann, "f", ["a", "b", "c"], [1, 0, 0, 2, 1, 0]).files["f"] == ["a", "b"]
+// A proof would also hold of a home that performed nothing.
+test "the proof of rule 1 is about appends that do take effect" {
+  home = prove_appends_once_in_order(ann, "f", ["a", "b", "c"], [1, 0, 0, 2, 1, 0])
+  expect home.files["f"] == ["a", "b"]
+}
