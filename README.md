@@ -193,7 +193,7 @@ Also proved:
 - A home counts its jobs as done exactly when each has ended or waits on an empty pipe.
 
 Only tested, by examples and by whole runs of random clubs on bad networks. Some are compared at
-every step with a plain model (src/sharing.tests), and a run fails if it outlasts a limit on
+every step with a plain model (src/runs/sharing.tests), and a run fails if it outlasts a limit on
 simulated time:
 - That jobs finish: that calls and images are repeated until they get through, that no job is left
   without an answer, and that a stopped process goes away.
@@ -206,10 +206,10 @@ simulated time:
 - The offers, and that jobs spread out, come back and go round an outage. That includes what a
   report says of silence, which hosts are passed over for that, and when a silence counts.
 - That a run with no moves shows no time gained or lost, and that a home with no guest and no moves
-  has the times, output and files that it would have alone (src/staying.tests).
+  has the times, output and files that it would have alone (src/runs/staying.tests).
 - That with `while busy`, a host's own jobs take exactly their time "with no moves" if none moves.
 - That a paused guest resumes or gets away, and where it goes. That pauses are recorded and shown at
-  the right times, and that guests' memory doesn't count, which src/owners.tests compares with a
+  the right times, and that guests' memory doesn't count, which src/runs/owners.tests compares with a
   plain model. What a report says of a reservation, and what other hosts do about that.
 - That news of a recall gets out, and that a recalled job comes home unless it ends first, how soon,
   and that it picks the cheapest detour. That a recall at home takes no messages.

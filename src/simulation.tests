@@ -1,22 +1,12 @@
 import random
-import ./clubs { patience }
+import ./runs/clubs
+import ./runs/stepping { patience, route, run_text, run_until, step_before }
 import ./links
 import ./report
 import ./scenario
 
 const first = JobId(0)
 const second = JobId(1)
-
-fn Simulation.step_before(edit self, limit: Millis = patience) {
-  @step()
-  expect @now < limit
-}
-
-fn run_text(text: Str, seed: Int = 1, limit: Millis = patience) -> Simulation {
-  var simulation = Simulation(scenario.parse(text), :share_jobs, seed)
-  while not simulation.is_over() { simulation.step_before(limit) }
-  simulation
-}
 
 test "a lone job takes its work over the speed, 2ms for each call, and 1ms to exit" {
   simulation = run_text("host a speed 50%\njob j home a start 1s\ncompute 3s\nprint hi\nend")
@@ -79,9 +69,6 @@ test "the run ends if a job waits for a pipe that nobody at its home will write"
 
 expect run_text("").now == 0
 
-// The hosts that a job was sent to, in order.
-fn Simulation.route(self, job: JobId) -> List<Int> { @travels(job).map(leg => Int(leg.move.to)) }
-
 fn computing_jobs(homes: [Str]) -> Text {
   var text = ""
   for index, home in homes {
@@ -93,7 +80,7 @@ fn computing_jobs(homes: [Str]) -> Text {
 
 test "a crowd spreads out, one job to each machine, and stays there" {
   simulation = run_text("host a\nhost b\nhost c\n" + computing_jobs(["a", "a", "a"]))
-  expect [0, 1, 2].map(job => simulation.route(JobId(job))).sorted() == [[], [1], [2]]
+  expect [0, 1, 2].map(job => route(simulation, JobId(job))).sorted() == [[], [1], [2]]
   expect simulation.now < 23_000
 }
 
@@ -120,18 +107,18 @@ test "a job leaves to compute, and comes back when it turns to its files" {
   simulation = run_text(
     far_and_fast + "job j home a memory 20MB\ncompute 20s\nrepeat 2000\nappend f $round\nend\nend"
   )
-  expect simulation.route(first) == [1, 0]
+  expect route(simulation, first) == [1, 0]
   expect simulation.hosts[0].home.files["f"] == List.filled_by(2000, index => "{index + 1}")
 }
 
 test "a job that mostly uses files never leaves" {
   job = "job j home a\nrepeat 2000\ncompute 10ms\nappend f x\nend\nend"
-  expect run_text(far_and_fast + job).route(first) == []
+  expect route(run_text(far_and_fast + job), first) == []
 }
 
 test "a short burst of calls doesn't bring a heavy job back" {
   steps = "compute 10m\nrepeat 50\nappend f x\nend\ncompute 1m"
-  expect run_text(far_and_fast + "job j home a memory 900MB\n{steps}\nend").route(first) == [1]
+  expect route(run_text(far_and_fast + "job j home a memory 900MB\n{steps}\nend"), first) == [1]
 }
 
 test "a job with steady habits isn't kept where lost calls cost more than it saves" {
@@ -148,7 +135,7 @@ const ladder = "host a\nhost b speed 200%\nhost c speed 400%\n"
 test "a job that has strayed far from home comes nearer to make its last call" {
   // Until a's first message has reached it, c accepts none of a's jobs.
   simulation = run_text(ladder + "link a c latency 10m\njob j home a start 10m\ncompute 20s\nend")
-  expect simulation.now < 600_000 + 8000 and simulation.route(first) == [1, 2, 1]
+  expect simulation.now < 600_000 + 8000 and route(simulation, first) == [1, 2, 1]
 }
 
 test "however bad a link to home is, a job with a good way round loses little on each call" {
@@ -172,14 +159,14 @@ test "a job that has run its whole script isn't carried home just to exit" {
   job = "job j home a memory 100MB\ncompute 10s\nrepeat 7\nappend f x\nend\nend"
 
   // With these seeds, home accepts the job while its exit is on the way, and after that was lost.
-  expect run_text(club + job, seed: each(4, 6)).route(first) == [1]
+  expect route(run_text(club + job, seed: each(4, 6)), first) == [1]
 }
 
 test "a job leaves a machine that it has outgrown" {
   club = "host a memory 100MB\nhost b\n"
-  expect run_text(club + "job j home a\ncompute 20s\nend").route(first) == []
-  expect run_text(club + "job j home a memory 100MB\ncompute 20s\nend").route(first) == []
-  expect run_text(club + "job j home a\ngrow 300MB\ncompute 20s\nend").route(first) == [1]
+  expect route(run_text(club + "job j home a\ncompute 20s\nend"), first) == []
+  expect route(run_text(club + "job j home a memory 100MB\ncompute 20s\nend"), first) == []
+  expect route(run_text(club + "job j home a\ngrow 300MB\ncompute 20s\nend"), first) == [1]
 }
 
 test "a move costs what its own link needs to carry the job as it has grown" {
@@ -193,7 +180,7 @@ test "a move costs what its own link needs to carry the job as it has grown" {
 test "a machine that's cut off is passed over for one that can be reached" {
   club = far_and_fast + "host c speed 200%\noutage a b from 1s to 1h\n"
   simulation = run_text(club + "job j home a start 1s\ncompute 4s\nend", limit: 5000)
-  expect simulation.route(first) == [2]
+  expect route(simulation, first) == [2]
 }
 
 // Returns the statements and speeds of three to six hosts. No two are alike, and h0 is the slowest.
@@ -220,13 +207,9 @@ test "a job keeps off the hosts that can't hear its home, and gets the best of t
   }
 
   text += "job j home h0 start {rng.below(3000)}ms\ncompute 20s\nend"
-  route = [0] + run_text(text, limit: 25_000).route(first)
-  expect route.all(host => in_touch.has(host))
-  expect route.last() == in_touch.max_by(host => speeds[host])
-}
-
-fn Simulation.run_until(edit self, time: Millis) {
-  while @now < time { @step() }
+  visited = [0] + route(run_text(text, limit: 25_000), first)
+  expect visited.all(host => in_touch.has(host))
+  expect visited.last() == in_touch.max_by(host => speeds[host])
 }
 
 const pulled_cable = "host a\nhost b speed 400%\nhost c speed 300%\noutage a b from 3s to 1h\n"
@@ -237,14 +220,14 @@ fn counting_to(last: Size) -> List<Text> { List.filled_by(last, index => "{index
 test "a job goes round a broken link, and not to a faster host whose link is broken too" {
   others = each("", "host d speed 800%\noutage a d from 0s to 1h\n")
   simulation = run_text(pulled_cable + others + sixty_appends, limit: 30_000)
-  expect simulation.route(first) == [1, 2] and simulation.deputy(first).status is :finished(_)
+  expect route(simulation, first) == [1, 2] and simulation.deputy(first).status is :finished(_)
   expect simulation.hosts[0].home.files["f"] == counting_to(60)
 }
 
 test "a job that's computing stays through an outage, and goes round it to exit" {
   simulation = run_text(pulled_cable + "job j home a\ncompute 40s\nend", limit: 15_000)
   [there, onward] = simulation.travels(first) else panic("it moves twice")
-  expect simulation.route(first) == [1, 2] and simulation.deputy(first).status is :finished(_)
+  expect route(simulation, first) == [1, 2] and simulation.deputy(first).status is :finished(_)
 
   // It computes at home until it leaves, and does the rest on b.
   expect there.arrived is some(at) and onward.left >= at + (40_000 - there.left) / 4
@@ -253,12 +236,12 @@ test "a job that's computing stays through an outage, and goes round it to exit"
 test "a job that has gone round a broken link can be stopped" {
   var simulation =
     Simulation(scenario.parse(pulled_cable + sixty_appends + "stop j at 10s"), :share_jobs, 1)
-  simulation.run_until(9900)
+  run_until(edit simulation, 9900)
   expect simulation.hosts[2].running_jobs() == [first]
-  simulation.run_until(10_000)
+  run_until(edit simulation, 10_000)
   written = simulation.hosts[0].home.files["f"]
   expect 9 <= written.size <= 30 and written == counting_to(written.size)
-  simulation.run_until(12_000)
+  run_until(edit simulation, 12_000)
   expect simulation.deputy(first).status == :stopped(10_000)
   expect simulation.hosts[0].home.files["f"] == written and simulation.hosts[2].running_jobs() == []
 }
@@ -267,12 +250,12 @@ test "a job that can't hear its stop runs on, writes nothing, and ends when the 
   club = far_and_fast + "outage a b from 5s to 8s\n"
   job = "job j home a\nrepeat 999\ncompute 1s\nappend f $round\nend\nend\nstop j at 6s"
   var simulation = Simulation(scenario.parse(club + job), :share_jobs, 1)
-  simulation.run_until(6000)
+  run_until(edit simulation, 6000)
   written = simulation.hosts[0].home.files["f"]
   expect simulation.deputy(first).status == :stopped(6000)
-  simulation.run_until(7500)
+  run_until(edit simulation, 7500)
   expect simulation.hosts[1].running_jobs() == [first]
-  simulation.run_until(9000)
+  run_until(edit simulation, 9000)
   expect simulation.hosts[1].running_jobs() == []
   expect simulation.hosts[0].home.files["f"] == written
 }
@@ -303,13 +286,13 @@ const twenty_seconds = "job j home a\ncompute 20s\nend\n"
 test "a paused guest goes home, and not to a faster host that's cut off from there" {
   club = taken_back + "host c speed 200%\noutage a c from 0s to 1h\n"
   simulation = run_text(club + twenty_seconds, limit: 20_000)
-  expect simulation.route(first) == [1, 0] and simulation.deputy(first).status is :finished(_)
+  expect route(simulation, first) == [1, 0] and simulation.deputy(first).status is :finished(_)
   expect simulation.travels(first)[0].pauses == [Pause { from: 3000 }]
 }
 
 test "a paused guest waits out an outage, and then goes home" {
   simulation = run_text(taken_back + "outage a b from 2s to 30s\n" + twenty_seconds, limit: 45_000)
-  expect simulation.route(first) == [1, 0] and simulation.deputy(first).status is :finished(_)
+  expect route(simulation, first) == [1, 0] and simulation.deputy(first).status is :finished(_)
   [there, back] = simulation.travels(first) else panic("it moves twice")
   expect there.pauses == [Pause { from: 3000 }] and back.left >= 30_000
 }
@@ -326,13 +309,13 @@ test "a paused guest takes the fastest host that's worth its cost, then the chea
     // Here b hears from d before it hears from c.
     ("host c speed 200%\nhost d speed 200%\noutage b c from 0s to 2s", 2),
   )
-  expect run_text(taken_back + others + "\n" + twenty_seconds).route(first)[..2] == [1, choice]
+  expect route(run_text(taken_back + others + "\n" + twenty_seconds), first)[..2] == [1, choice]
 }
 
 test "a guest goes home from a host whose owner's job waits for ever" {
   club = "host a\nhost b speed 400%\nreserve b while busy\n"
   simulation = run_text(club + twenty_seconds + "job mine home b start 3s\nreceive p\nend")
-  expect simulation.route(first) == [1, 0] and simulation.deputy(first).status is :finished(_)
+  expect route(simulation, first) == [1, 0] and simulation.deputy(first).status is :finished(_)
 }
 
 // The guest is too large to leave b, and would make it swap.
@@ -343,7 +326,7 @@ test "a job doesn't leave its reserved home on account of guests" {
   other = "host c speed 50%\nreserve c from 0s to 30s\n"
   simulation = run_text(club + other + heavy_guest + "job mine home b start 30s\ncompute 5s\nend")
   expect simulation.travels(first)[0].pauses.map(pause => pause.from) == [30_000]
-  expect simulation.route(second) == [] and simulation.deputy(second).status == :finished(35_001)
+  expect route(simulation, second) == [] and simulation.deputy(second).status == :finished(35_001)
 }
 
 test "with `while busy`, a peer's message doesn't change which of two jobs asks first" {
@@ -379,7 +362,7 @@ test "a small job is home in under a second, wherever its recall finds it" {
   steps = each("compute 20s", "compute 4s\nreceive p\ncompute 1s")
   writer = "job w home a start 10s\nsend p x\nend\n"
   simulation = run_text(far_and_fast + "job j home a\n{steps}\nend\n{writer}recall j at {at}ms")
-  expect simulation.route(first) == [1, 0] and simulation.deputy(first).status is :finished(_)
+  expect route(simulation, first) == [1, 0] and simulation.deputy(first).status is :finished(_)
   expect simulation.travels(first)[1].arrived is some(back) and back < at + 1000
 }
 
@@ -390,16 +373,16 @@ test "jobs that are recalled from one host don't wait for each other" {
   }
 
   var simulation = Simulation(scenario.parse(text), :share_jobs, 1)
-  simulation.run_until(9999)
+  run_until(edit simulation, 9999)
   expect simulation.hosts[1].running_jobs().size == 12
-  simulation.run_until(11_000)
+  run_until(edit simulation, 11_000)
   expect simulation.hosts[0].running_jobs().size == 12
 }
 
 test "a recalled job comes home after an outage, whether or not the news got through first" {
   outage = "outage a b from {each(2000, 3100)}ms to 30s\n"
   simulation = run_text(far_and_fast + outage + "job j home a\ncompute 5m\nend\nrecall j at 3s")
-  expect simulation.route(first) == [1, 0] and simulation.deputy(first).status is :finished(_)
+  expect route(simulation, first) == [1, 0] and simulation.deputy(first).status is :finished(_)
   expect 30_000 < simulation.travels(first)[1].left < 31_000
 }
 
@@ -411,14 +394,14 @@ test "a recalled job goes home round a broken link, whether or not the news got 
   )
   writer = "job w home a start 10s\nsend p x\nend\n"
   simulation = run_text(pulled_cable + "job j home a\n{steps}\nend\n{writer}recall j at {at}ms")
-  expect simulation.route(first) == [1, 2, 0] and simulation.deputy(first).status is :finished(_)
+  expect route(simulation, first) == [1, 2, 0] and simulation.deputy(first).status is :finished(_)
   expect simulation.travels(first)[2].arrived is some(back) and back < 7000
 }
 
 test "a recalled job gets home over a link that loses most messages" (seed: u32) {
   club = "host a\nhost b speed 400%\nnetwork loss 90%\njob j home a\ncompute 10h\nend\n"
   var simulation = Simulation(scenario.parse(club + "recall j at 20m"), :share_jobs, seed)
-  simulation.run_until(23 * 60_000)
+  run_until(edit simulation, 23 * 60_000)
   expect simulation.hosts[0].running_jobs() == [first]
 }
 
@@ -535,7 +518,7 @@ fn checked_run(seed: Int, statements: Str = "") -> Simulation {
       written_at_stop[stop.job] = simulation.written_by(club, stop.job)
     }
 
-    simulation.step_before()
+    step_before(edit simulation)
     for job in jobs {
       simulation.expect_one_copy(club, job)
       simulation.written_by(club, job).expect_in_step()
@@ -543,7 +526,7 @@ fn checked_run(seed: Int, statements: Str = "") -> Simulation {
   }
 
   // Give stray copies of messages and stopped processes time to do harm.
-  simulation.run_until(simulation.now + 5000)
+  run_until(edit simulation, simulation.now + 5000)
   for job in jobs {
     (plan, deputy) = (plans[Int(job)], simulation.deputy(job))
     written = simulation.written_by(club, job)
@@ -641,7 +624,7 @@ test "while one host can hear home, only a frozen job waits out an outage" (seed
   var simulation = Simulation(club, :share_jobs, seed)
   jobs = List.filled_by(plans.size, index => JobId(index))
   loop {
-    simulation.step_before()
+    step_before(edit simulation)
     for job in jobs { simulation.expect_one_copy(club, job) }
     running = jobs.filter(job => simulation.deputy(job).status is :running)
     if running.all(job => simulation.is_frozen_by_outage(club, job)) { break }
@@ -687,10 +670,10 @@ test "the random clubs do move jobs, bring them back and stop them away from hom
     simulation = checked_run(seed)
     for host in simulation.hosts {
       for job, deputy in host.home.deputies {
-        route = simulation.route(job)
-        moves += route.size
-        returns += route.count(to => to == Int(host.id))
-        is_away = route.last() is some(to) and to != Int(host.id)
+        visited = route(simulation, job)
+        moves += visited.size
+        returns += visited.count(to => to == Int(host.id))
+        is_away = visited.last() is some(to) and to != Int(host.id)
         if deputy.status is :stopped(_) and is_away { stopped_away += 1 }
       }
     }
@@ -721,7 +704,7 @@ test "a pipe between traveling jobs keeps its order" (seed: u32) {
     end
     """
   simulation = run_text(club, seed)
-  expect simulation.route(first) != [] and simulation.route(second) != []
+  expect route(simulation, first) != [] and route(simulation, second) != []
   expect simulation.hosts[0].home.files["out"] == List.filled_by(20, index => "{index + 1}")
 }
 
@@ -742,7 +725,7 @@ test "readers who come and go get every line of a slow pipe" (seed: u32) {
   var simulation = Simulation(scenario.parse(text), :share_jobs, seed)
 
   // All of the work would take under an hour at home.
-  while not simulation.is_over() { simulation.step_before(2 * 3_600_000) }
+  while not simulation.is_over() { step_before(edit simulation, 2 * 3_600_000) }
 
   var lines = List<Int>()
   for reader in 0..readers {

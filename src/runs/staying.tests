@@ -2,9 +2,9 @@
 // with no other host.
 import random
 import ./clubs
-import ./report
-import ./scenario
-import ./simulation
+import ../report
+import ../scenario
+import ../simulation
 
 // The jobs are too large to move. They race each other for a file and a pipe, in steps so short
 // that a peer's message often comes in the same millisecond as two of their calls.

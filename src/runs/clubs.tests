@@ -1,10 +1,6 @@
 // Draws the hosts and the network of a club, for the tests of whole runs.
 import random
-import ./scenario { Scenario }
-
-// Hosts go on trading reports while a job hangs, so such a run would last for two simulated years.
-// Even the slowest club needs only a few minutes, unless its test gives another limit.
-pub const patience = 30 * 60_000
+import ../scenario { Scenario }
 
 pub fn random_link(edit rng: random.Rng) -> Text {
   // The longest jitter lets a copy of a message turn up after the job has moved several times.

@@ -3,11 +3,12 @@
 // The model is written from README.md and NOTES.md, and goes one millisecond at a time. All that it
 // takes from the real run is where each job is, and whether that has ended.
 import random
-import ./clubs { patience }
-import ./host { Pause }
-import ./scenario { Scenario }
-import ./simulation { Simulation }
-import ./units { HostId, JobId, Millis, work_per_ms }
+import ./clubs
+import ./stepping { run_text, step_before }
+import ../host { Pause }
+import ../scenario { Scenario }
+import ../simulation { Simulation }
+import ../units { HostId, JobId, Millis, work_per_ms }
 
 // What the model knows of a job that only computes.
 data Job {
@@ -86,8 +87,7 @@ fn checked_run(seed: Int, has_recalls: Bool = false) -> List<Pause> {
   var run = Simulation(club, :share_jobs, seed), jobs = planned
   loop {
     (before, is_last) = (copy run, run.is_over())
-    run.step()
-    expect run.now < patience
+    step_before(edit run)
     for now in before.now..run.now {
       for host in 0..club.hosts.size { tick(edit jobs, club, before, host, now) }
     }
@@ -186,12 +186,8 @@ fn checked_lone_job(seed: Int) -> Int {
   text += clubs.random_reservations(edit rng, scenario.parse(text).hosts.size)
   work = rng.between(10_000, 60_000)
   text += "job j home h0 memory {rng.between(1, 10)}MB\ncompute {work}ms\nend\n"
-  club = scenario.parse(text + "recall j at {rng.between(2000, 15_000)}ms")
-  var run = Simulation(club, :share_jobs, seed)
-  while not run.is_over() {
-    run.step()
-    expect run.now < patience
-  }
+  text += "recall j at {rng.between(2000, 15_000)}ms"
+  (club, run) = (scenario.parse(text), run_text(text, seed))
 
   (job, home) = (JobId(0), HostId(0))
   legs = run.travels(job)

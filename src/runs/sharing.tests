@@ -3,12 +3,13 @@
 // The model is written from README.md and NOTES.md. All that it takes from the real run is when
 // each job's calls reach its home.
 import random
-import ./clubs { patience }
-import ./host { Host }
-import ./report
-import ./scenario
-import ./simulation { Simulation }
-import ./units { JobId, Millis }
+import ./clubs
+import ./stepping { step_before }
+import ../host { Host }
+import ../report
+import ../scenario
+import ../simulation { Simulation }
+import ../units { JobId, Millis }
 
 type Call = read_line(Text) | write(Text) | append(Text) | send(Text) | receive(Text) | print | exit
 
@@ -188,8 +189,7 @@ type Sight = finished | woken_away | stopped_waiting | stuck_away | stuck_at_hom
 type Trial { run: Simulation, models: List<Model>, sights: List<Sight> = [] }
 
 fn Trial.step(edit self) {
-  @run.step()
-  expect @run.now < patience
+  step_before(edit @run)
   for home in 0..@models.size {
     host = @run.hosts[home]
     waiting = @models[home].jobs.map(job => job.waiting_since is not none)
