@@ -1,4 +1,4 @@
-// Draws the hosts and the network of a club, for the tests of whole runs.
+// Draws the parts of a club, for the tests of whole runs.
 import random
 import ../scenario { Scenario }
 
@@ -35,6 +35,15 @@ pub fn random_hosts(edit rng: random.Rng) -> Text {
   }
 
   text
+}
+
+// Returns the statements and speeds of three to six hosts. No two are alike, and h0 is the slowest.
+pub fn hosts_of_all_speeds(edit rng: random.Rng) -> (Text, List<Int>) {
+  var speeds: List<Int> = [150, 225, 340, 510, 765], text = ""
+  rng.shuffle(edit speeds)
+  speeds = [100] + speeds[..rng.between(2, 5)]
+  for host, speed in speeds { text += "host h{host} speed {speed}%\n" }
+  (text, speeds)
 }
 
 // Returns `reserve` statements for some of h0 and the hosts after it.

@@ -82,7 +82,7 @@ fn tick(edit jobs: List<Job>, club: Scenario, run: Simulation, host: Int, now: M
 }
 
 // Returns every job's pauses.
-fn checked_run(seed: Int, has_recalls: Bool = false) -> List<Pause> {
+fn check_computing(seed: Int, has_recalls: Bool = false) -> List<Pause> {
   (club, planned) = computing_club(seed, has_recalls)
   var run = Simulation(club, :share_jobs, seed), jobs = planned
   loop {
@@ -128,21 +128,21 @@ fn expect_agreement(jobs: [Job], club: Scenario, run: Simulation) -> List<Pause>
 
 test "guests compute just while their host isn't reserved, and lose no work" (seed: u32) {
   set_time_limit(120s)
-  _ = checked_run(seed)
+  _ = check_computing(seed)
 }
 
 test "a recalled guest computes just until its host has heard, and loses no work" (seed: u32) {
   set_time_limit(120s)
-  _ = checked_run(seed, has_recalls: true)
+  _ = check_computing(seed, has_recalls: true)
 }
 
 test "a recall doesn't hold a process that has outlasted its stop" {
-  _ = checked_run(6000, has_recalls: true)
+  _ = check_computing(6000, has_recalls: true)
 }
 
 test "the reserved clubs do pause guests, some of which resume and some of which don't" {
   set_time_limit(120s)
-  pauses = List.filled_by(60, seed => checked_run(seed)).join([])
+  pauses = List.filled_by(60, seed => check_computing(seed)).join([])
   expect pauses.count(pause => pause.resumed is none) >= 10
   expect pauses.count(pause => pause.resumed is not none) >= 10
 }

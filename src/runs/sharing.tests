@@ -164,7 +164,7 @@ fn random_job(edit rng: random.Rng, id: JobId, home: Int) -> (Job, Text) {
 }
 
 // The two homes use the same names for their files and pipes, but mustn't share them.
-fn random_club(seed: Int) -> (Text, List<Model>) {
+fn sharing_club(seed: Int) -> (Text, List<Model>) {
   var rng = random.new(seed), models = List<Model>()
   var text = clubs.random_hosts(edit rng)
   for home in 0..2 {
@@ -230,8 +230,8 @@ fn Trial.running_jobs(self) -> List<JobId> {
   @run.hosts.flat_map(host => host.running_jobs()).sorted()
 }
 
-fn checked_run(seed: Int, has_recalls: Bool = false) -> List<Sight> {
-  (text, models) = random_club(seed)
+fn check_sharing(seed: Int, has_recalls: Bool = false) -> List<Sight> {
+  (text, models) = sharing_club(seed)
   recalls = if has_recalls { clubs.random_recalls(seed, scenario.parse(text)) } else { "" }
   club = scenario.parse(text + recalls)
   var trial = Trial { run: Simulation(club, :share_jobs, seed), models }
@@ -252,16 +252,16 @@ fn checked_run(seed: Int, has_recalls: Bool = false) -> List<Sight> {
 
 test "jobs that share files and pipes do just what they could have done at home" (seed: u32) {
   set_time_limit(120s)
-  _ = checked_run(seed)
+  _ = check_sharing(seed)
 }
 
 test "so do jobs that are recalled" (seed: u32) {
   set_time_limit(120s)
-  _ = checked_run(seed, has_recalls: true)
+  _ = check_sharing(seed, has_recalls: true)
 }
 
 test "the sharing clubs do wake, stop and strand readers, at home and away" {
   set_time_limit(120s)
-  sights = List.filled_by(40, seed => checked_run(seed)).join([])
+  sights = List.filled_by(40, seed => check_sharing(seed)).join([])
   expect Sight.all.filter(sight => sights.count(each => each == sight) < 5) == []
 }
