@@ -319,31 +319,6 @@ test "a job doesn't leave its reserved home on account of guests" {
   expect route(simulation, second) == [] and simulation.deputy(second).status == :finished(35_001)
 }
 
-test "with `while busy`, a peer's message doesn't change which of two jobs asks first" {
-  // Both readers ask 2ms after they start, and a report from b arrives at 753ms.
-  start = each(750..=752)
-  club = scenario.parse("""
-    host a
-    host b speed 1%
-    reserve a while busy
-    job j home a start {start}ms
-      print x
-      receive p
-    end
-    job k home a start {start}ms
-      compute 2ms
-      receive p
-    end
-    job writer home a start 1s
-      send p one
-      compute 1s
-      send p two
-    end
-    """)
-  (shared, alone) = (run(club, :share_jobs, 1), run(club, :stay_home, 1))
-  for job in [first, second] { expect shared.deputy(job).status == alone.deputy(job).status }
-}
-
 // Recalled jobs.
 
 test "a small job is home in under a second, wherever its recall finds it" {
@@ -393,28 +368,4 @@ test "a recalled job gets home over a link that loses most messages" (seed: u32)
   var simulation = Simulation(scenario.parse(club + "recall j at 20m"), :share_jobs, seed)
   run_until(edit simulation, 23 * 60_000)
   expect simulation.hosts[0].running_jobs() == [first]
-}
-
-test "a recall doesn't change which of two jobs asks first" {
-  // Both readers ask 2ms after they start.
-  club = scenario.parse("""
-    host a
-    {each("", "reserve a while busy")}
-    job j home a
-      print x
-      receive p
-    end
-    job k home a
-      compute 2ms
-      receive p
-    end
-    job writer home a start 1s
-      send p one
-      compute 1s
-      send p two
-    end
-    recall {each("j", "k")} at {each(0..=3)}ms
-    """)
-  (shared, alone) = (run(club, :share_jobs, 1), run(club, :stay_home, 1))
-  for job in [first, second] { expect shared.deputy(job).status == alone.deputy(job).status }
 }

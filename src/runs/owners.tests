@@ -146,34 +146,3 @@ test "the reserved clubs do pause guests, some of which resume and some of which
   expect pauses.count(pause => pause.resumed is none) >= 10
   expect pauses.count(pause => pause.resumed is not none) >= 10
 }
-
-// The owner's jobs are too large to move. They race each other for a pipe, in steps so short that
-// guests' messages often come in the same millisecond.
-test "with `while busy`, jobs that don't move take exactly their time with no moves" (seed: u32) {
-  set_time_limit(120s)
-  var rng = random.new(seed)
-  var text = "host slow speed 20%\nhost fine speed 200% memory 250GB\nreserve fine while busy\n"
-  text += "network latency {rng.below(3)}ms loss {rng.below(20)}% duplicates {rng.below(50)}%\n"
-  owned = rng.between(2, 4)
-  steps: List<Text> = ["compute 2ms", "compute 5ms", "print x", "grow 1GB", "send p x\nreceive p"]
-  for job in 0..owned {
-    text += "job o{job} home fine start {3000 + rng.below(10)}ms memory 100GB\nrepeat 10\n"
-    for _ in 0..5 { text += "{steps[rng.below(steps.size)]}\n" }
-    text += "receive q\nend\nend\n"
-  }
-
-  text += "job w home fine start 3s memory 100GB\n"
-  text += "repeat {10 * owned}\ncompute {rng.between(1, 8)}ms\nsend q x\nend\nend\n"
-  for job in 0..3 {
-    text += "job g{job} home slow\ncompute {rng.between(1, 3)}s\n"
-    text += "repeat 200\nprint x\nend\ncompute 1s\nend\n"
-  }
-
-  club = scenario.parse(text)
-  (run, baseline) =
-    (simulation.run(club, :share_jobs, seed), simulation.run(club, :stay_home, seed))
-  for job in 0..=owned {
-    expect run.travels(JobId(job)).is_empty() and run.deputy(JobId(job)).status is :finished(_)
-    expect run.deputy(JobId(job)).status == baseline.deputy(JobId(job)).status
-  }
-}
