@@ -82,6 +82,14 @@ test "each way to fail has its exit code" {
   })
 }
 
+test "a missing `end` is reported at the innermost line that needs one" {
+  input = "host a\njob j home a\ncompute 1s\nrepeat 2\nprint hi\n"
+  stderr = "away: line 4: this has no `end`\n"
+  with_tool(() => {
+    expect run_command("", input: input) == CommandResult { exit_code: 1, stderr }
+  })
+}
+
 test "a reservation that doesn't end after it begins is a mistake" {
   input = "host a\nhost b\nreserve b while busy\nreserve b from 5s to 5s\n"
   stderr = "away: line 4: a reservation has to end after it begins\n"

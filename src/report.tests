@@ -34,6 +34,8 @@ fn expect_pause_lines(input: Text, lines: [Str]) {
 
 // Moves and endings.
 
+test "a job leaves a home that it has outgrown" { expect_report("moves/outgrown") }
+
 test "a job that ends just after it moves has lost time" {
   // The move starts at 2.006s and takes 1.003s. The last 94ms of work then take 24ms.
   input = "host a\nhost b speed 400%\njob j home a memory 100MB\ncompute 2100ms\nend"
@@ -58,6 +60,10 @@ test "a job that waits for ever is reported" {
   })
 }
 
+test "a job that's unfinished after two years keeps its output so far" {
+  expect_report("moves/unfinished")
+}
+
 test "a job that would take centuries is reported as unfinished" {
   host = each("host a speed 10000%", "host a speed 1% memory 1MB")
   memory = each("1MB", "1000GB")
@@ -77,6 +83,10 @@ test "a job's output can't control the terminal" {
 }
 
 // Files.
+
+test "`$round` is the innermost loop's, and `$line` is the last line that was read" {
+  expect_report("files/nested-loops")
+}
 
 test "a rewritten file is read from its start" { expect_report("files/rewritten") }
 
@@ -125,6 +135,8 @@ test "an idle peer doesn't change who gets a pipe's line, so nothing is gained o
 test "a job isn't sent where its home can't be reached" {
   expect_report("outages/host-passed-over")
 }
+
+test "a job whose call waits on a broken link goes round it" { expect_report("outages/way-round") }
 
 test "a job waits if no host can hear its home" { expect_report("outages/no-way-round") }
 
@@ -222,6 +234,14 @@ test "a job that's recalled while it's away comes home, and loses no work" {
   expect_report("recalls/away")
 }
 
+test "a job that's recalled on its way arrives, and then comes back" {
+  expect_report("recalls/on-its-way")
+}
+
+test "a recalled job that has asked to exit goes round an outage, and not home" {
+  expect_report("recalls/exiting")
+}
+
 test "a guest isn't weighed as held because another job has been recalled" {
   expect_report("recalls/another-guest")
 }
@@ -277,6 +297,10 @@ test "a recalled job goes round a slow link, with no outage" { expect_report("de
 
 test "a job that was paused before its recall takes the first of the cheapest open detours" {
   expect_report("detours/paused-first")
+}
+
+test "a paused guest that's recalled takes its detour by a slower host" {
+  expect_report("detours/slower-host")
 }
 
 // The evening in examples/.
