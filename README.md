@@ -1,16 +1,36 @@
 # Processes Away From Home
 
-Simulates a computer club whose mismatched workstations share long jobs. A job moves to a quieter
-machine, while a deputy at its home handles its files, pipes and stop signal. It comes back when
-calling home costs too much. The network loses, delays and repeats messages.
+This program simulates a computer club whose mismatched workstations share long jobs. You describe
+the machines, the network and the jobs, and it reports where each job went and how much time that
+gained or lost.
+
+Each job starts on one machine, or *host*, which is its *home*. It may move to a quieter host, where
+it's a *guest*. It leaves a *deputy* at home to handle its files, pipes, output and stop signal.
+Each request to the deputy is a *call*, and the job comes back when calling home costs too much.
+
+## Running it
+
+This scenario is in examples/round-trip.club, and examples/evening.club has a larger one.
+
+    # A job computes on a faster machine, and comes home to write its results.
+    host abacus speed 50%
+    host bolt speed 300%
+    network latency 15ms jitter 5ms loss 5%
+
+    job primes home abacus memory 40MB
+      compute 30s
+      repeat 1500
+        write progress.txt page $round
+      end
+      print all pages written
+    end
+
+Build the program, and run the scenario:
 
     stet build
     tmp/main examples/round-trip.club
-    tmp/main examples/evening.club --seed 7
 
-With no file, it reads standard input. `--seed` picks the network's luck. It exits with 1 for a
-mistake in the scenario, 2 for a wrong option or a file that it can't read, and 3 if output was lost.
-The first example prints:
+It prints this report:
 
     job primes
          0.000s  started at home on abacus
@@ -31,10 +51,11 @@ The first example prints:
 
     network: 103 messages sent, 0 duplicated, 2 lost
 
-"With no moves" comes from a second run, in which every job stays at home. If a home never has a
-guest and none of its jobs moves, they do just what they would with no other host, and are `even`.
+With no file, the program reads standard input. Add `--seed 7`, or another number, to change which
+messages the network loses, delays and repeats. It exits with 1 for a mistake in the scenario, 2 for
+a wrong option or a file that it can't read, and 3 if output was lost.
 
-## Scenarios
+## Writing a scenario
 
 Write one statement on each line, and declare a name before you use it. A line that begins with `#`
 is a comment. Settings in brackets are optional, and are shown with their defaults.
@@ -65,156 +86,130 @@ is a comment. Settings in brackets are optional, and are shown with their defaul
 
 In a step's text, `$round` is the round of the innermost loop, from 1, and `$line` is the line that
 the job last read or received. Numbers are whole. Times are in `ms`, `s`, `m` or `h`, up to a year,
-and sizes in `MB` or `GB` (1000MB), up to 1000GB. Every host reports to every other twice a simulated
-second, so a run's cost grows with its length and the square of the hosts. Twenty hosts over two and
-a half hours take about four seconds.
+and sizes in `MB` or `GB` (1000MB), up to 1000GB.
 
-## How the hosts behave
+## Reading the report
 
-- **Relaying** (src/home.stet, src/relaying.stet). A job numbers its calls, and repeats each until
-  it's answered, from wherever it is by then. Its deputy performs only the next number. At home
-  nothing is lost, so a job asks just once, and a pipe's line goes straight to a reader there.
-- **Choosing** (src/placement.stet, src/balancing.stet). A host adds up the time that a job would
-  have saved on each peer, for as long as that peer has looked better, and expects as much again.
-  Once that exceeds the cost of the transfer, it offers the job, and the peer checks the estimate
-  against its real load. Coming home is a move like any other.
-- **Moving** (src/transfers.stet). The sender freezes the process, and sends its image until that's
-  acknowledged.
-- **Outages** (src/silence.stet). A host is *cut off* from another if it has had no message from it
-  in the last 2s, or none yet, and its reports say so. It accepts no job whose home it's cut off
-  from. While its latest report shows that, only the home itself offers it such a job. If a job is
-  waiting for an answer on a host that's cut off from its home, that call is expected to take as
-  long again as the silence has lasted. That counts in the saving of a move to any host that can
-  hear home. Silence doesn't move a job that's computing, and counts for nothing once home is heard.
-- **Reservations** (src/reservations.stet, src/guests.stet). A *guest* is a job on a host that isn't
-  its home. A host may have many reservations, and those that overlap or touch act as one. While
-  it's reserved it accepts no guest, but takes in one that it had accepted. While its latest report
-  says so, no host offers it a guest, and the time that each would have saved there is reset to
-  nothing. Its guests get no processor time, and their memory doesn't slow it. When a job weighs its
-  own home, guests don't count in the load if that's reserved or has `while busy`.
-- **Pauses.** A guest on a reserved host carries on with its calls, and is *paused* once it has to
-  compute. It's expected to stay paused as long again, so any move saves the length of the pause.
-  Of the hosts that are worth their cost, home included, it picks the one where it would compute
-  fastest, then the cheapest, then the first declared. Its travels show `paused on HOST`, and
-  `resumed on HOST` if the reservation ends first.
-- **Recalls** (src/recalls.stet). A recall shows as `recalled`, unless its job has already ended. A
-  job that's at home then stays there, even if a peer has accepted it. Otherwise home tells every
-  host, at once and then every 500ms until the job is back or has ended. A host that has heard gives
-  the job no processor time, but lets it make calls. As with a pause, a move is taken to save the
-  time since the host heard, or since the job was paused if it already was. The job leaves for home
-  when the news comes again and that saving exceeds the cost, with no offer. So a small job on a
-  good link is home in about half a second, and a large one in about twice the time of its move. One
-  that has asked to exit isn't sent home.
-- **Detours** (src/recalls.stet). A *detour* is a move to another host and then straight home, and
-  its cost is the sum of those two moves' estimates. A recalled job takes one only if its host is
-  cut off from home, or the detour costs less than going directly. It must also have been held for
-  longer than the detour's whole cost. It picks the cheapest, then the first declared, whatever the
-  speeds and loads. It's offered and accepted like any job, so reservations and silence rule a host
-  out. Each move's line shows the time held as its saving, and that one move's cost. A host looks
-  only two moves ahead, so it misses a quicker way home that takes three or more.
+The report gives each job's travels and output, and then each file as the run left it. A `left for`
+line has the host's estimates of the time that the move would save, and of the time that it would
+take. A job may also be `recalled`, or `paused` and `resumed` on a reserved host.
 
-No host looks ahead at reservations, even its own. So a guest may arrive just as one starts, or
-leave just before one ends. Neither a reservation nor a recall keeps a run going, or changes "with
-no moves".
+A run ends once each job has finished, been stopped, or is `stuck` on a pipe that no job is left to
+write. It also ends after two simulated years, and any jobs that remain are `unfinished`.
 
-A short outage or a lossy link can look like a broken one, and so cause a needless move. A job still
-waits out an outage if its host can reach no other that hears its home. And a job that's frozen for
-a move waits until its image gets through, so an outage of that link can hold it for as long as it
-lasts. The sender can't resume the job, since the image may have arrived.
+The table compares each job's time with a second run, "with no moves", in which every job stays at
+home. It gives and totals a result only for jobs that finished in both. The last line counts the
+messages between hosts.
 
-These limits are by design too:
-- A recall never overrides the rule that a move's saving exceeds its cost, so a large job sits idle
-  for as long as its move will take before it leaves.
-- A recall doesn't call off a move. A job that's frozen goes where it was sent, and then comes back.
-  And a run may end with a recalled job away from home, if that's stuck on a pipe.
-- No third host passes on a recall or a stop. A job computes on until its host hears from its home.
-- Short pauses don't add up. A large guest may stay on a host that's reserved most of the time, if
-  no one pause is longer than its move.
-- An accepted guest counts in its host's load while it's on its way, however long that takes. So one
-  of the host's own jobs may leave to avoid a guest that's still far off.
-- A job may repeat a move that lost time.
+## How jobs move
 
-src/simulation.stet drives the hosts over src/network.stet.
+A host can't see what a job will do next, so it expects things to go on for *as long again*. For
+example, a job that has been paused for 3s is expected to stay paused for 3s more.
+
+- **Choosing.** A host adds up the time that a job would have saved on another host, for as long as
+  that one has looked better, and expects the same saving again. Once that exceeds the cost of the
+  move, it offers the job, and the other host checks the estimate against its real load. The job is
+  then *frozen*, and a copy of it, its *image*, is sent until it gets through.
+- **Outages.** A host is *cut off* from another if it has had no message from it in the last 2s, or
+  none yet. It accepts no job whose home it's cut off from. A call that's waiting there is expected
+  to wait as long again as the silence has lasted, so its job may move to a host that can hear home.
+- **Reservations.** A reserved host accepts no guest, and isn't slowed by guests' memory. Those that
+  it has carry on with their calls, but are *paused* once they have to compute. A paused guest may
+  leave once its pause is longer than its move, and picks the host where it would compute fastest.
+- **Recalls.** A recalled job that's at home stays there. One that's away does no more computing
+  once its host has heard. It's then *held*, as a paused guest is, and goes home once it has been
+  held for longer than the move takes. A small job on a good link is home in about half a second,
+  and a large one in about twice the time of its move.
+- **Detours.** A recalled job may go home by way of one other host, if its own is cut off from home
+  or that costs less than going directly. It takes the cheapest such *detour*, once it has been held
+  for longer than both moves would take.
+
+NOTES.md has the finer rules.
+
+## Limits
+
+- Hosts don't crash, and a stop is final.
+- A file or a pipe belongs to one home, though the jobs that use it may move anywhere.
+- No host reads ahead in a script, so a move can lose time, and a job may repeat such a move.
+- No host looks ahead at reservations, even its own. A guest may arrive just as one starts, or leave
+  just before one ends.
+- A host judges by the moving job's time alone, so a guest may slow an unreserved host's own jobs.
+- An accepted guest counts in its host's load while it's on its way, however long that takes. One of
+  the host's own jobs may leave to avoid a guest that's still far off.
+- A short outage or a lossy link can look like a broken one, and cause a needless move. A job still
+  waits out an outage if its host can reach no other that hears its home.
+- A frozen job waits out any outage of its link. The sender can't resume it, since the image may
+  have arrived.
+- Short pauses don't add up, so a large guest may stay on a host that's reserved most of the time.
+- A recall never overrides the rule that a move saves more than it costs, so a large job sits idle
+  before it leaves. Nor does it call off a move: a frozen job goes where it was sent, and comes
+  back.
+- A run may end with a recalled job away from home, if that's stuck on a pipe.
+- No third host passes on a recall or a stop. A job carries on like any other guest until its host
+  hears from its home.
+- A host looks only two moves ahead, so it misses a quicker way home that takes three or more.
+- Every host reports to every other twice a simulated second, so a run's cost grows with its length
+  and the square of the hosts. Twenty hosts over two and a half hours take about four seconds.
 
 ## What's proved, and what's only tested
 
 The proofs say that certain things never happen. None says that a job gets anywhere, and none covers
-a call that panics.
+code that panics. Most are about one host and any event that it's given (`Host.handle` in
+src/host.stet). They cover SPEC.md's three rules as follows.
 
-Proved of whole runs, for any scenario and seed, and at every step (src/simulation.stet,
-src/whole_club.stet):
-- A job never runs in two places.
-- A job never goes past a call that its deputy hasn't performed, however it moves.
+1. **A file operation takes effect once and in order, even across a move.** It's proved that a home
+   performs a call only if it's the job's next, which uses up its number, that it does just what was
+   asked, and that nothing else changes a file. A repeat of the latest call gets the same answer,
+   unless the job was stopped. In any whole run, no job goes past a call that its deputy hasn't
+   performed. It's only tested that a call gets through in the end, and that a job's calls are the
+   ones in its script.
+2. **A job moves only when its estimated saving exceeds the transfer cost.** This is proved of every
+   image that's sent, and so is that the cost is at least the time that the link needs to carry the
+   job. It's only tested that the estimates are near the truth, and use the right loads and links.
+3. **A stop that's acknowledged at home prevents any further file writes.** It's proved that a
+   running job's stop takes effect as its home is given it, that the job stays stopped, and that its
+   calls then change no file, pipe or output. It's only tested that the home is given it on time,
+   and that the process goes away.
 
-Proved of one host, for any event that it's given (`Host.handle` in src/host.stet):
-- **Once and in order.** A call is performed only if it's the job's next, and its number is then
-  used up. A write or an append changes just that file, as asked, a read gets the job's next line,
-  and a print adds one line to its output. Nothing else changes a file. Each copy of the latest call
-  gets the same answer, unless the job was stopped. A host sends a call only for a process that's
-  making it, and only to that job's home.
-- **Reading.** A write that's performed sets every job's position in that file to the start, and a
-  read that finds a line adds one to its own job's. Nothing else changes a position, and none is
-  past its file's end.
-- **Stops.** A stop for a running job takes effect as its home is given it, and touches no other
-  job's deputy. The job stays stopped, and its calls change no file, pipe or output.
-- **Moves.** A job is sent only on a move that was weighed for that job, from this host to that one.
-  The estimated saving is above the cost, and the cost is at least the time that the link needs to
-  carry the job's memory as it leaves. A job that has asked to exit is taken to save no more than
-  that one call: its usual time, or the length of home's silence if that's longer.
-- **Outages.** Each offer names its job's real home. A host sends an acceptance only for the job
-  that it has just been offered, and only if it is that home, or has had a message from it in the
-  last 2s.
-- **Reservations.** While a host is reserved, it accepts no guest, and its guests neither compute
-  nor lose work. Once a pause has been recorded, a move's saving is just the length of that pause.
-- **Recalls.** A running job's home notes its recall at once, and any other host does when the news
-  comes. No host forgets it. From then on, the home starts no move of that job, and on any other
-  host that has heard, the job neither computes nor loses work.
-- **Detours.** A host that has heard of a job's recall sends it on a detour only if it has been held
-  for longer than that detour's estimated cost, and the two links could have carried it in that
-  time. Unless the host is cut off from the job's home, the estimate is also below that of going
-  directly. A job that has asked to exit is excepted.
-- **Pipes.** Each line is given out once, oldest first, and none is left in a pipe while a reader
-  waits. It goes to the reader whose call reached home first. If that reader is at home by then, the
-  line is sent to it there.
-- **Keeping a process.** A host holds a process at the same call until that call is answered, the
-  job is stopped, or it hears that the image has arrived. It acknowledges only an image that it has
-  taken in, and announces only jobs that it has stopped.
-- **Freezing.** A job that's frozen for a move neither computes nor loses work. Its image never
-  changes, however often it's sent, and the job arrives with just the work that the image had left.
-
-What's proved of a guest's work holds until it's stopped.
-
-Also proved:
-- A move is approved only if the job is estimated to compute faster there, or to call home sooner. A
-  call that's waiting out a silence counts as taking at least that long. The one exception is a job
-  whose own pause or recall its host has recorded, and no other is weighed as held. It's only tested
-  that a host records no pause or recall that isn't real.
-- An answer takes a process past just that call, and only ends it if it answers the exit.
+These are proved too:
+- No job ever runs in two places, for any scenario and seed (src/simulation.stet).
+- A host keeps a job at the same call until that's answered, the job is stopped, or it hears that
+  the job's image has arrived. An answer takes the job past just that call.
+- A host acknowledges only an image that it has taken in, announces only jobs that it has stopped,
+  and sends a job's calls only to that job's home.
+- A read gets the job's next line, and a write sends every job back to that file's first.
+- A pipe gives out each line once, oldest first, to the reader whose call reached home first. No
+  line is left in it while a reader waits.
+- A host accepts no job while it's cut off from that job's home, and no guest while it's reserved.
+- Until it's stopped, a frozen job neither computes nor loses work. Nor does a guest whose host is
+  reserved, or has heard of its recall.
+- A job moves only where it's estimated to compute faster or to call home sooner, unless its host
+  has recorded its own pause or recall. Once a pause is recorded, a move's saving is just the length
+  of that pause.
+- No host forgets a recall, and a home starts no move of a job that it has recalled.
+- A host that has heard of a recall sends the job on a detour only if that's estimated to cost less
+  than the time held. Unless it's cut off from home, the detour also costs less than going directly.
+  A job that has asked to exit is excepted.
 - A home counts its jobs as done exactly when each has ended or waits on an empty pipe.
 
-Only tested, by examples and by whole runs of random clubs on bad networks. Some are compared at
-every step with a plain model (src/runs/sharing.tests), and a run fails if it outlasts a limit on
-simulated time:
-- That jobs finish: that calls and images are repeated until they get through, that no job is left
-  without an answer, and that a stopped process goes away.
-- That a job is never lost between hosts. Each host's part is proved, but not the parts together.
-- That a job's calls are the ones in its script, with the right `$round` and `$line`, so that it
-  gives the same output wherever it ran. The proofs follow a call by its number.
-- That the simulation gives each start, and each stop or recall for a running job, to the job's home
-  on time.
-- That the estimates are near the truth, and use the right loads and the right link's settings.
-- The offers, and that jobs spread out, come back and go round an outage. That includes what a
-  report says of silence, which hosts are passed over for that, and when a silence counts.
-- That a run with no moves shows no time gained or lost, and that a home with no guest and no moves
-  has the times, output and files that it would have alone (src/runs/staying.tests).
-- That with `while busy`, a host's own jobs take exactly their time "with no moves" if none moves.
-- That a paused guest resumes or gets away, and where it goes. That pauses are recorded and shown at
-  the right times, and that guests' memory doesn't count, which src/runs/owners.tests compares with a
-  plain model. What a report says of a reservation, and what other hosts do about that.
-- That news of a recall gets out, and that a recalled job comes home unless it ends first, how soon,
-  and that it picks the cheapest detour. That a recall at home takes no messages.
-- The scenario reader, the timing, the report, and that a seed repeats it.
+These are only tested, by examples and by whole runs of random clubs, some beside a plain model:
+- Jobs finish, none is lost between hosts, and each gives the same output wherever it ran.
+- Jobs spread out, come back and go round outages, and hosts' reports to each other are true.
+- A run with no moves shows no time gained or lost. A home whose jobs stay does what it would alone,
+  if it has no guest, and keeps its jobs' times if it has `while busy`.
+- Only real pauses and recalls are recorded, at the right times. A paused guest resumes or gets away
+  to the right host, and its memory doesn't slow a reserved one.
+- A recalled job comes home promptly unless it ends first, and picks the cheapest detour.
+- The scenario is read correctly, starts and recalls come on time, the times and the report are
+  right, and a seed repeats its report.
 
-Arithmetic and indexes that the compiler couldn't prove safe are checked at run time. So is each
-plain `require` and `where` that it couldn't, such as that a job starts only once, and that a host
-with a guest gets an event whenever a timed reservation begins or ends.
+Any arithmetic, index, `require` or `where` that the compiler couldn't prove is checked at run time.
+
+## Finding your way in the code
+
+src/simulation.stet drives the hosts over src/network.stet. src/host.stet has a host's state and
+names its parts, such as src/held.stet, which says where a paused or recalled job may go.
+
+Each module's tests are beside it. src/runs has the random clubs, src/reports has scenarios with
+their exact reports, and the scripts in test/ run the built program on large clubs. To check it all,
+run `stet prove --thorough` and `stet test --thorough --scripts`.
